@@ -1,0 +1,2 @@
+// Judges a glaze recipe against the potter's limits.
+pub module
