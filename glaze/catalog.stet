@@ -7,6 +7,7 @@ import unicode { name_key }
 pub type Number = Decimal(6)
 pub type Percent = Number where 0 <= it <= 100
 pub type MolecularWeight = Number where it > 0
+pub type Weight = Number where it >= 0
 
 pub data Oxide { name: Text, molecular_weight: MolecularWeight, is_flux: Bool }
 

@@ -1,0 +1,35 @@
+// Materials that the library's tests share.
+import ./catalog { Analysis, Catalog, Content, MolecularWeight, Oxide, Percent }
+
+const oxides: List<(Text, MolecularWeight, Bool)> = [
+  ("K2O", 94.2, true),
+  ("Na2O", 61.98, true),
+  ("CaO", 56.08, true),
+  ("MgO", 40.3, true),
+  ("Al2O3", 101.96, false),
+  ("SiO2", 60.08, false),
+]
+
+const materials: List<(Text, List<(Text, Percent)>)> = [
+  ("Feldspar", [("K2O", 10), ("Na2O", 3), ("CaO", 0.3), ("Al2O3", 17), ("SiO2", 68.5)]),
+  ("Silica", [("SiO2", 100), ("ZrO2", 0)]),
+  ("Whiting", [("CaO", 56.08)]),
+  ("Kaolin", [("Al2O3", 39.5), ("SiO2", 46.5)]),
+  ("Zircon", [("ZrO2", 67), ("SiO2", 33)]),
+]
+
+pub const leach: List<Text> = ["Feldspar", "Silica", "Whiting", "Kaolin"]
+
+pub fn sample_catalog() -> Catalog {
+  var sample = Catalog()
+  for (name, molecular_weight, is_flux) in oxides {
+    sample.add_oxide(Oxide { name, molecular_weight, is_flux })
+  }
+
+  for (name, percents) in materials {
+    contents = percents.map(((oxide, percent)) => Content { oxide, percent })
+    sample.add_material(name, Analysis { contents })
+  }
+
+  sample
+}
