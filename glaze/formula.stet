@@ -7,7 +7,11 @@ import ./catalog { Catalog, Oxide, Percent, Weight }
 import ./linear { Linear }
 
 // Why a recipe gets no verdict.
-pub type Problem = no_analysis(materials: List<Text>) | no_molecular_weight(oxide: Text) | no_flux
+pub type Problem =
+  | no_analysis(materials: List<Text>)
+  | no_molecular_weight(oxide: Text)
+  | no_flux
+  | no_limits
 
 Problem is Shown {
   fn text(self) -> Text {
@@ -15,6 +19,7 @@ Problem is Shown {
       :no_analysis(materials) => "there is no analysis of {materials.join(" or ")}"
       :no_molecular_weight(oxide) => "there is no molecular weight for {oxide}"
       :no_flux => "the recipe has no flux to measure its oxides against"
+      :no_limits => "there are no limits to judge the recipe by"
     }
   }
 }

@@ -1,5 +1,7 @@
 // Materials that the library's tests share.
 import ./catalog { Analysis, Catalog, Content, MolecularWeight, Oxide, Percent }
+import ./formula { Blend }
+import ./limits { Judge, Limit }
 
 const oxides: List<(Text, MolecularWeight, Bool)> = [
   ("K2O", 94.2, true),
@@ -32,4 +34,15 @@ pub fn sample_catalog() -> Catalog {
   }
 
   sample
+}
+
+pub const cone_10: List<Limit> = [
+  Limit { oxides: ["K2O", "Na2O"], min: 0.1, max: 0.3 },
+  Limit { oxides: ["CaO"], max: 0.8 },
+  Limit { oxides: ["Al2O3"], min: 0.3, max: 0.55 },
+  Limit { oxides: ["SiO2"], min: 3, max: 5 },
+]
+
+pub fn judge_for(names: [Text], chosen: [Limit]) -> Judge {
+  Judge(sample_catalog(), Blend(sample_catalog(), names), chosen)
 }

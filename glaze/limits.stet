@@ -1,0 +1,156 @@
+// Judges a blend's weights against the potter's limits.
+pub module
+
+import ./catalog { Catalog, Number, Weight }
+import ./formula { Blend, Problem, Proportion }
+import ./linear { Linear, is_scaled, value_scales }
+
+// Moles for each mole of flux.
+pub type Bound = Number where it >= 0
+
+// How many of a Bound's smallest units make 1.
+pub const unity = 1_000_000
+
+// A limit on one oxide, or on the sum of several. Both ends are allowed.
+pub data Limit { oxides: List<Text>, min: Bound = 0, max: Bound? = none }
+  where not oxides.is_empty(), min <= (max else min)
+
+pub fn Limit.name(self) -> Text { @oxides.join("+") }
+
+pub type Standing = low | ok | high
+pub data Finding { limit: Limit, proportion: Proportion, standing: Standing }
+
+// A finding for each limit, in order. It's about those limits alone, and not about food safety.
+pub data Verdict { findings: List<Finding> }
+
+pub fn Verdict.passes(self) -> Bool { @findings.all(finding => finding.standing == :ok) }
+
+// Where the fraction moles / flux_moles stands.
+pub spec fn standing_of(limit: Limit, moles: Int, flux_moles: Int) -> Standing {
+  if moles * unity < limit.min.units * flux_moles { return :low }
+  if limit.max is some(top) and moles * unity > top.units * flux_moles { return :high }
+  :ok
+}
+
+fn Limit.standing(self, proportion: Proportion) -> Standing {
+  claim result == standing_of(self, proportion.moles.value(), proportion.flux_moles.value())
+
+  if compare(proportion, @min) < 0 { return :low }
+  if @max is some(top) and compare(proportion, top) > 0 { return :high }
+  :ok
+}
+
+fn compare(proportion: Proportion, bound: Bound) -> Int {
+  proportion.moles.mul_int(unity).compare(proportion.flux_moles.mul_int(bound.units))
+}
+
+// A limit, and the moles that it applies to.
+pub data Rule { limit: Limit, moles: Linear }
+
+// One blend's chemistry and limits, which can judge any weights of its materials.
+pub type Judge { pub readonly flux_moles: Linear, pub readonly rules: List<Rule> }
+
+pub fn Judge.new(catalog: Catalog, blend: Blend, limits: [Limit]) -> Judge fails Problem {
+  // Anything would pass no limits at all, and a misspelled oxide would be under any maximum.
+  if limits.is_empty() { fail :no_limits }
+  rules = limits.map(limit => {
+    oxides =
+      limit.oxides.map(name => catalog.oxide(name) else fail Problem.no_molecular_weight(name))
+    Rule { limit, moles: blend.moles(oxide => oxides.has(oxide)) }
+  })
+
+  Judge { flux_moles: blend.moles(oxide => oxide.is_flux), rules }
+}
+
+pub fn Judge.ingredient_count(self) -> Size { @flux_moles.rates.size }
+
+pub spec fn Judge.standing(self, rule: Rule, weights: [Weight]) -> Standing {
+  standing_of(rule.limit, rule.moles.value(weights), @flux_moles.value(weights))
+}
+
+// What it means to pass: there's some flux, and no limit is broken.
+pub spec fn Judge.allows(self, weights: [Weight]) -> Bool {
+  @flux_moles.value(weights) > 0 and every rule in @rules { @standing(rule, weights) == :ok }
+}
+
+pub fn Judge.verdict(self, weights: [Weight]) -> Verdict fails Problem {
+  require weights.size == @ingredient_count()
+  claim fails == (@flux_moles.value(weights) <= 0)
+  claim if succeeds {
+    result.findings.size == @rules.size and every i, rule in @rules {
+      result.findings[i].limit == rule.limit
+        and result.findings[i].standing == @standing(rule, weights)
+    }
+  }
+
+  claim if succeeds { result.passes() == @allows(weights) }
+
+  flux_moles = @flux_moles.at(weights)
+  if flux_moles.sign() <= 0 { fail :no_flux }
+  var findings = List<Finding>()
+  for rule in @rules {
+    proportion = Proportion { moles: rule.moles.at(weights), flux_moles }
+    findings.push(Finding {
+      limit: rule.limit,
+      proportion,
+      standing: rule.limit.standing(proportion),
+    })
+  }
+
+  Verdict { findings }
+}
+
+// Weights that supply no flux get no verdict, so they don't pass.
+pub fn Judge.passes(self, weights: [Weight]) -> Bool {
+  claim result == @allows(weights)
+
+  verdict = @verdict(weights) catch _ { return false }
+  verdict.passes()
+}
+
+// Scaling the whole batch, by any fraction, changes neither whether there's a verdict nor what's
+// low or high in it.
+pub proof fn scaling_keeps_the_verdict(
+  judge: Judge,
+  weights: [Weight],
+  scaled: [Weight],
+  up: Int,
+  down: Int,
+) {
+  require is_scaled(weights, scaled, up, down)
+  claim (judge.flux_moles.value(scaled) > 0) == (judge.flux_moles.value(weights) > 0)
+  claim every rule in judge.rules {
+    judge.standing(rule, scaled) == judge.standing(rule, weights)
+  }
+
+  claim judge.allows(scaled) == judge.allows(weights)
+
+  value_scales(judge.flux_moles, weights, scaled, up, down)
+  prove every rule in judge.rules {
+    judge.standing(rule, scaled) == judge.standing(rule, weights)
+  } by {
+    value_scales(rule.moles, weights, scaled, up, down)
+    standing_scales(
+      rule.limit,
+      rule.moles.value(weights),
+      judge.flux_moles.value(weights),
+      rule.moles.value(scaled),
+      judge.flux_moles.value(scaled),
+      up,
+      down,
+    )
+  }
+}
+
+proof fn standing_scales(
+  limit: Limit,
+  moles: Int,
+  flux: Int,
+  new_moles: Int,
+  new_flux: Int,
+  up: Int,
+  down: Int,
+) {
+  require up > 0, down > 0, new_moles * down == moles * up, new_flux * down == flux * up
+  claim standing_of(limit, new_moles, new_flux) == standing_of(limit, moles, flux)
+}
