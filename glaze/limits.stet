@@ -3,7 +3,7 @@ pub module
 
 import ./catalog { Catalog, Number, Weight }
 import ./formula { Blend, Problem, Proportion }
-import ./linear { Linear, is_scaled, value_scales }
+import ./linear { Condition, Linear, all_hold, difference, is_scaled, value_scales }
 
 // Moles for each mole of flux.
 pub type Bound = Number where it >= 0
@@ -106,6 +106,35 @@ pub fn Judge.passes(self, weights: [Weight]) -> Bool {
 
   verdict = @verdict(weights) catch _ { return false }
   verdict.passes()
+}
+
+// Restates the limits without division, which makes them linear in the weights.
+internal fn Judge.conditions(self) -> List<Condition> {
+  claim every weights: List<Weight> { all_hold(result, weights) == @allows(weights) }
+
+  var conditions: List<Condition> = [Condition { amount: @flux_moles, least: 1 }]
+  for at, rule in @rules {
+    invariant every weights: List<Weight> {
+      all_hold(conditions, weights)
+        == (@flux_moles.value(weights) > 0
+          and every i in 0..at { @standing(@rules[i], weights) == :ok })
+    }
+
+    conditions.append(rule.conditions(@flux_moles))
+  }
+
+  conditions
+}
+
+fn Rule.conditions(self, flux_moles: Linear) -> List<Condition> {
+  claim every weights: List<Weight> {
+    all_hold(result, weights)
+      == (standing_of(@limit, @moles.value(weights), flux_moles.value(weights)) == :ok)
+  }
+
+  not_low = Condition { amount: difference(@moles, unity, flux_moles, @limit.min.units) }
+  top = @limit.max else return [not_low]
+  [not_low, Condition { amount: difference(flux_moles, top.units, @moles, unity) }]
 }
 
 // Scaling the whole batch, by any fraction, changes neither whether there's a verdict nor what's

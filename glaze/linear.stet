@@ -55,3 +55,68 @@ pub proof fn value_scales(amount: Linear, weights: [Weight], scaled: [Weight], u
     i => amount.rate(i) * (weights[i].units * up),
   )
 }
+
+pub proof fn value_after_change(
+  amount: Linear,
+  weights: [Weight],
+  ingredient: Int,
+  weight: Weight,
+) {
+  require 0 <= ingredient < weights.size
+  claim amount.value(weights.with_item_at(ingredient, weight))
+    == amount.value(weights) + amount.rate(ingredient) * (weight.units - weights[ingredient].units)
+
+  spec changed = weights.with_item_at(ingredient, weight)
+  sum_differs_at(
+    range_list(0, weights.size),
+    ingredient,
+    i => amount.rate(i) * weights[i].units,
+    i => amount.rate(i) * changed[i].units,
+  )
+}
+
+// Returns a * times_a - b * times_b.
+pub fn difference(a: Linear, times_a: Int, b: Linear, times_b: Int) -> Linear {
+  require a.rates.size == b.rates.size
+  claim every weights: List<Weight> {
+    result.value(weights) == a.value(weights) * times_a - b.value(weights) * times_b
+  } by {
+    values_subtract(result, a, times_a, b, times_b, weights, weights.size)
+  }
+
+  Linear {
+    rates: List.filled_by(
+      a.rates.size,
+      i => a.rates[i].mul_int(times_a).sub(b.rates[i].mul_int(times_b)),
+    ),
+  }
+}
+
+proof fn values_subtract(
+  gap: Linear,
+  a: Linear,
+  times_a: Int,
+  b: Linear,
+  times_b: Int,
+  weights: [Weight],
+  count: Int,
+) {
+  require 0 <= count <= weights.size
+  require every i in 0..count { gap.rate(i) == a.rate(i) * times_a - b.rate(i) * times_b }
+  claim range_list(0, count).sum(i => gap.rate(i) * weights[i].units)
+    == range_list(0, count).sum(i => a.rate(i) * weights[i].units) * times_a
+      - range_list(0, count).sum(i => b.rate(i) * weights[i].units) * times_b
+
+  if count > 0 {
+    values_subtract(gap, a, times_a, b, times_b, weights, count - 1)
+  }
+}
+
+// That an amount is at least some number.
+pub data Condition { amount: Linear, least: Int = 0 }
+
+pub spec fn Condition.holds(self, weights: [Weight]) -> Bool { @amount.value(weights) >= @least }
+
+pub spec fn all_hold(conditions: [Condition], weights: [Weight]) -> Bool {
+  every condition in conditions { condition.holds(weights) }
+}
