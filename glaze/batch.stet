@@ -1,0 +1,75 @@
+// Batches that the potter can weigh out on her scale.
+pub module
+
+import decimal { split_by_weights }
+import ./catalog { Weight }
+import ./leeway { Range, permissible_range }
+import ./limits { Judge }
+
+// `step` is the smallest weight that the scale shows.
+pub data Batch { size: Weight, step: Weight } where is_whole_steps(size, step)
+
+pub fn is_whole_steps(size: Weight, step: Weight) -> Bool {
+  size > 0 and step > 0 and size.units % step.units == 0
+}
+
+internal fn Batch.step_count(self) -> Int { @size.units / @step.units }
+
+// What every suggestion has to be: the whole batch, in whole steps, and within the limits.
+pub spec fn Batch.is_sound(self, judge: Judge, weights: [Weight]) -> Bool {
+  weights.sum(weight => weight.units) == @size.units
+    and every weight in weights { weight.units % @step.units == 0 }
+    and judge.allows(weights)
+}
+
+// Turns each ingredient's number of steps into its weight, or returns none if those weights don't
+// pass. Every suggestion comes through here, so what's judged is what the potter will weigh.
+internal fn Batch.weigh(self, judge: Judge, steps: [Int]) -> List<Weight>? {
+  proved require steps.sum() == @step_count()
+  claim if result is some(weights) { @is_sound(judge, weights) }
+
+  weighed = steps.map(count => Weight.units(count * @step.units))
+  if judge.passes(weighed) { weighed } else { none }
+}
+
+// Rounding the other ingredients can break a limit that they only just meet. A few more steps
+// nearly always round them the other way, but a limit with no width may never be met.
+const max_roundings = 1_000
+
+// Mends a failing recipe with more or less of one ingredient, while the others keep their
+// proportions to within a step. Returns the first batch that passes on the way into its range.
+pub fn adjust_one(
+  judge: Judge,
+  weights: [Weight],
+  ingredient: Size,
+  batch: Batch,
+) -> List<Weight>? {
+  require ingredient < weights.size
+  claim if result is some(adjusted) { batch.is_sound(judge, adjusted) }
+
+  range = try permissible_range(judge, weights, ingredient)
+  var others = weights.map(weight => weight.units)
+  others[ingredient] = 0
+  others_total = others.sum(units => i128(units))
+  if others_total == 0 { return none }  // Changing the only ingredient just scales the batch.
+
+  (fewest, most) = batch.steps_within(range, others_total)
+  needs_more = weights[ingredient] < range.least
+  for extra in 0..=min(most - fewest, max_roundings) {
+    count = if needs_more { fewest + extra } else { most - extra }
+    var steps = split_by_weights(batch.step_count() - count, others)
+      else panic("another ingredient weighs something")
+    steps[ingredient] += count
+    if batch.weigh(judge, steps) is some(adjusted) { return adjusted }
+  }
+
+  none
+}
+
+// The fewest and the most steps that give an ingredient a share of the batch that's in its range.
+fn Batch.steps_within(self, range: Range, others_total: i128) -> (Int, Int) {
+  least_total = others_total + range.least.units
+  fewest = (i128(@step_count()) * range.least.units + least_total - 1) / least_total
+  most = i128(@step_count()) * range.most.units / (others_total + range.most.units)
+  (Int(fewest), Int(most))
+}
