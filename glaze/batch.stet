@@ -5,6 +5,7 @@ import decimal { split_by_weights }
 import ./catalog { Weight }
 import ./leeway { Range, permissible_range }
 import ./limits { Judge }
+import ./search
 
 // `step` is the smallest weight that the scale shows.
 pub data Batch { size: Weight, step: Weight } where is_whole_steps(size, step)
@@ -72,4 +73,39 @@ fn Batch.steps_within(self, range: Range, others_total: i128) -> (Int, Int) {
   fewest = (i128(@step_count()) * range.least.units + least_total - 1) / least_total
   most = i128(@step_count()) * range.most.units / (others_total + range.most.units)
   (Int(fewest), Int(most))
+}
+
+pub type Closest =
+  | found(weights: List<Weight>)
+  | no_mixture  // These materials can't meet the limits in any proportions.
+  | too_coarse  // Some mixture passes, but none that's in this batch's steps.
+  | gave_up     // Some mixture passes, but the search ran out of tries before it found a batch.
+
+pub const default_max_tries = 2_000
+
+// Returns the passing batch that moves the least weight between ingredients, counting from the
+// recipe as it's plainly rounded. If the tries run out, it's the closest that was found by then.
+pub fn closest(
+  judge: Judge,
+  weights: [Weight],
+  batch: Batch,
+  max_tries: Size = default_max_tries,
+) -> Closest {
+  require weights.any(weight => weight > 0)
+  claim if result is :found(found) { batch.is_sound(judge, found) }
+
+  start = split_by_weights(batch.step_count(), weights.map(weight => weight.units))
+    else panic("an ingredient weighs something")
+  if batch.weigh(judge, start) is some(rounded) { return :found(rounded) }
+
+  conditions = judge.conditions()
+  if not search.is_possible(conditions, weights.size) { return :no_mixture }
+  match search.nearest(conditions, start, max_tries) {
+    :found(steps) => {
+      if steps.sum() != batch.step_count() { panic("the search changed the batch's size") }
+      :found(batch.weigh(judge, steps) else panic("the search broke a limit"))
+    }
+    :ruled_out => :too_coarse
+    :gave_up => :gave_up
+  }
 }

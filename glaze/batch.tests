@@ -28,3 +28,69 @@ test "the largest batch in the smallest steps" {
   adjusted = adjust_one(judge_for(leach, cone_10), weights, 3, batch) else panic("kaolin mends it")
   expect adjusted.sum() == batch.size
 }
+
+test "a recipe that passes is just scaled" {
+  expect closest(judge_for(leach, cone_10), [4, 3, 2, 1], tile) == :found([40, 30, 20, 10])
+}
+
+test "a recipe that plain rounding would spoil is rounded the other way" {
+  judge = judge_for(["Whiting", "Silica"], [Limit { oxides: ["SiO2"], min: 2, max: 3 }])
+  expect judge.passes([100, 120.16]) and not judge.passes([5, 5])
+  expect closest(judge, [100, 120.16], Batch { size: 10, step: 1 }) == :found([4, 6])
+}
+
+test "each reason for finding no batch is told apart" {
+  magnesia = judge_for(leach, [Limit { oxides: ["MgO"], min: 0.1 }])
+  expect closest(magnesia, [4, 3, 2, 1], tile) == :no_mixture
+
+  judge = judge_for(leach, cone_10)
+  expect closest(judge, [4, 3, 2, 1], Batch { size: each(1, 2), step: 1 }) == :too_coarse
+  expect closest(judge, [1, 1, 7, 1], tile, max_tries: 1) == :gave_up
+}
+
+test "the search copes with the largest batch, and with two materials that are alike" {
+  judge = judge_for(leach + ["Silica", "Whiting"], cone_10)
+  batch = Batch { size: each(100, 9_223_372_036_854.775807), step: 0.000001 }
+  expect closest(judge, [0, 0, 7, 0, 0, 7], batch) is :found(_)
+}
+
+type Parts = Int where 0 <= it <= 9
+type Tenths = Int where 0 <= it <= 50
+
+fn grams(count: Int) -> Weight { Weight.units(count * 1_000_000) }
+
+fn distance(a: [Weight], b: [Weight]) -> Int {
+  List.filled_by(a.size, i => (a[i].units - b[i].units).abs()).sum()
+}
+
+// The model tries every way to share the batch among four materials.
+test "no batch that passes is closer" (parts: [Parts; 4], silica: Tenths, width: Parts) {
+  size = parts.sum()
+  if size == 0 { return }
+  glass = Limit {
+    oxides: ["SiO2"],
+    min: Weight.units(silica * 100_000),
+    max: Weight.units((silica + width) * 100_000),
+  }
+
+  judge = judge_for(leach, cone_10[..3] + [glass])
+  var passing = List<List<Weight>>()
+  for a in 0..=size {
+    for b in 0..=size - a {
+      for c in 0..=size - a - b {
+        candidate = [a, b, c, size - a - b - c].map(grams)
+        if judge.passes(candidate) { passing.push(candidate) }
+      }
+    }
+  }
+
+  recipe = parts.map(count => grams(count))
+  match closest(judge, recipe, Batch { size: grams(size), step: 1 }) {
+    :found(weights) => {
+      expect passing.has(weights)
+      expect passing.all(other => distance(weights, recipe) <= distance(other, recipe))
+    }
+    :no_mixture | :too_coarse => expect passing.is_empty()
+    :gave_up => panic("a batch this small can be searched in full")
+  }
+}

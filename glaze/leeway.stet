@@ -4,7 +4,7 @@ pub module
 import big { Integer }
 import ./catalog { Weight }
 import ./limits { Judge }
-import ./linear { Condition, all_hold, value_after_change }
+import ./linear { Condition, all_hold, floor_quotient, value_after_change }
 
 // Both ends are included.
 pub data Range { least: Weight, most: Weight } where least <= most
@@ -69,16 +69,6 @@ fn solve(rate: Integer, surplus: Integer) -> Range? {
     least = try floor_quotient(surplus, rate).neg().to_int()
     Range { least: Weight.units(least), most: heaviest }
   }
-}
-
-fn floor_quotient(dividend: Integer, divisor: Integer) -> Integer {
-  require divisor.sign() > 0
-  claim result.value() * divisor.value()
-    <= dividend.value()
-    < (result.value() + 1) * divisor.value()
-
-  division = dividend.div_rem_floor(divisor) else panic("the divisor is positive")
-  division.quotient
 }
 
 fn overlap(a: Range?, b: Range?) -> Range? {

@@ -120,3 +120,13 @@ pub spec fn Condition.holds(self, weights: [Weight]) -> Bool { @amount.value(wei
 pub spec fn all_hold(conditions: [Condition], weights: [Weight]) -> Bool {
   every condition in conditions { condition.holds(weights) }
 }
+
+internal fn floor_quotient(dividend: Integer, divisor: Integer) -> Integer {
+  require divisor.sign() > 0
+  claim result.value() * divisor.value()
+    <= dividend.value()
+    < (result.value() + 1) * divisor.value()
+
+  division = dividend.div_rem_floor(divisor) else panic("the divisor is positive")
+  division.quotient
+}

@@ -1,0 +1,143 @@
+// Looks for whole numbers of steps that meet some conditions, by branch and bound. It only
+// proposes weights, and the batch module judges them before anyone sees them.
+import big { Integer, Nat }
+import ./linear { Condition, floor_quotient }
+import ./simplex { Constraint, Program, Solution }
+
+pub type Outcome = found(steps: List<Int>) | ruled_out | gave_up
+
+// Whether any mixture meets the conditions, however finely it has to be weighed.
+pub fn is_possible(conditions: [Condition], ingredients: Size) -> Bool {
+  var program = Program(ingredients, conditions.map(in_lowest_terms))
+  program.solve() is not none
+}
+
+// Moves as few steps as it can between ingredients. If it runs out of tries, it returns the best
+// that it has found.
+pub fn nearest(conditions: [Condition], start: [Int], max_tries: Size) -> Outcome {
+  var region = Region {
+    fewest: List.filled(start.size, 0),
+    most: List.filled(start.size, start.sum()),
+  }
+
+  var program = program_for(conditions, start, region)
+  var pending: List<Region> = [region]
+  var best: List<Int>? = none
+  for _ in 0..max_tries {
+    next = pending.pop() else break
+    change_region(edit program, region, next)
+    region = next
+
+    solution = program.solve() else continue
+    if best is some(steps) and not may_beat(solution, steps_moved(start, steps)) { continue }
+    shares = shares_of(solution, start)
+    if shares.find_where(share => share.rest != :nothing) is some(at) {
+      pending.append(region.split(at, shares[at]))
+    } else {
+      best = shares.map(share => share.whole)
+    }
+  }
+
+  if best is some(steps) {
+    :found(steps)
+  } else if pending.is_empty() {
+    :ruled_out
+  } else {
+    :gave_up
+  }
+}
+
+// Bounds on each ingredient's steps.
+data Region { fewest: List<Int>, most: List<Int> }
+
+// An ingredient's steps in a solution, which needn't be whole.
+data Share { whole: Int, rest: Rest }
+type Rest = nothing | under_half | half_or_more
+
+// Returns the parts on either side of a share. The nearer comes last, so that it's tried first.
+fn Region.split(self, ingredient: Int, share: Share) -> List<Region> {
+  var below = self, above = self
+  below.most[ingredient] = share.whole
+  above.fewest[ingredient] = share.whole + 1
+  if share.rest == :under_half { [above, below] } else { [below, above] }
+}
+
+// The variables are the steps added to each ingredient, and then the steps taken from each. The
+// region's constraints come first, two for each ingredient, where `change_region` expects them.
+fn program_for(conditions: [Condition], start: [Int], region: Region) -> Program {
+  var constraints = List<Constraint>()
+  for at in 0..start.size {
+    only_this = List.filled_by(start.size, i => if i == at { 1 } else { 0 })
+    constraints.append(between(only_this, region.fewest[at], region.most[at]))
+  }
+
+  constraints.append(between(List.filled(start.size, 1), start.sum(), start.sum()))
+  constraints.append(conditions.map(in_lowest_terms))
+  Program(2 * start.size, constraints.map(constraint => in_changes(constraint, start)))
+}
+
+fn change_region(edit program: Program, from: Region, to: Region) {
+  for at in 0..to.fewest.size {
+    program.loosen(2 * at, from.fewest[at] - to.fewest[at])
+    program.loosen(2 * at + 1, to.most[at] - from.most[at])
+  }
+}
+
+fn between(rates: [Int], least: Int, most: Int) -> List<Constraint> {
+  [
+    Constraint {
+      rates: rates.map(rate => Integer.from_int(rate)),
+      constant: Integer.from_int(-least),
+    },
+    Constraint {
+      rates: rates.map(rate => Integer.from_int(-rate)),
+      constant: Integer.from_int(most),
+    },
+  ]
+}
+
+// Dividing out the rates' common factor keeps the solver's numbers short.
+fn in_lowest_terms(condition: Condition) -> Constraint {
+  var common = Nat.zero()
+  for rate in condition.amount.rates { common = common.gcd(rate.magnitude) }
+  divisor = if common.is_zero() { Integer.from_int(1) } else { common.to_integer() }
+  Constraint {
+    rates: condition.amount.rates.map(rate => floor_quotient(rate, divisor)),
+    constant: floor_quotient(Integer.from_int(-condition.least), divisor),
+  }
+}
+
+// Restates a constraint on the steps as one on what's added to `start` and taken from it.
+fn in_changes(constraint: Constraint, start: [Int]) -> Constraint {
+  var constant = constraint.constant
+  for at, steps in start { constant = constant.add(constraint.rates[at].mul_int(steps)) }
+  Constraint { rates: constraint.rates + constraint.rates.map(rate => rate.neg()), constant }
+}
+
+fn shares_of(solution: Solution, start: [Int]) -> List<Share> {
+  List.filled_by(start.size, at => {
+    change = solution.values[at].sub(solution.values[start.size + at])
+    division = change.div_rem_floor(solution.denominator) else panic("a denominator is positive")
+    whole_change = division.quotient.to_int() else panic("a change is no larger than the batch")
+    rest: Rest = if division.remainder.is_zero() {
+      :nothing
+    } else if division.remainder.mul_int(2).compare(solution.denominator) < 0 {
+      :under_half
+    } else {
+      :half_or_more
+    }
+
+    Share { whole: start[at] + whole_change, rest }
+  })
+}
+
+fn steps_moved(start: [Int], steps: [Int]) -> Int {
+  var moved = 0
+  for at, count in steps { moved += max(count - start[at], 0) }
+  moved
+}
+
+// The cost counts each step twice: where it's taken from and where it's added.
+fn may_beat(solution: Solution, moved: Int) -> Bool {
+  solution.cost.compare(solution.denominator.mul_int(moved - 1).mul_int(2)) <= 0
+}
