@@ -51,6 +51,8 @@ pub data Rule { limit: Limit, moles: Linear }
 pub type Judge { pub readonly flux_moles: Linear, pub readonly rules: List<Rule> }
 
 pub fn Judge.new(catalog: Catalog, blend: Blend, limits: [Limit]) -> Judge fails Problem {
+  claim if succeeds { result.rules.map(rule => rule.limit) == limits }
+
   // Anything would pass no limits at all, and a misspelled oxide would be under any maximum.
   if limits.is_empty() { fail :no_limits }
   rules = limits.map(limit => {
