@@ -1,0 +1,111 @@
+// Reads everything that the potter supplies from the text of four CSV files.
+pub module
+
+import unicode { name_key }
+import ./catalog { Analysis, Catalog, Content, MolecularWeight, Oxide, Percent }
+import ./glaze { Ingredient, Recipe }
+import ./limits { Limit }
+import ./sheet { Mistake, Row, each_row }
+
+pub data Files { oxides: Text, materials: Text, recipes: Text, limits: Text }
+
+// The limits for one firing temperature.
+pub data Firing { name: Text, limits: List<Limit> }
+
+pub type Studio {
+  pub readonly catalog: Catalog,
+  recipes: Map<Text, Recipe>,
+  firings: Map<Text, Firing>,
+}
+
+pub fn Studio.read(files: Files) -> Studio fails Mistake {
+  var studio = Studio { catalog: Catalog(), recipes: Map(), firings: Map() }
+  each_row(
+    "oxides.csv",
+    files.oxides,
+    ["oxide", "molecular weight", "flux"],
+    row => studio.add_oxide(row),
+  )
+  each_row("materials.csv", files.materials, ["material"], row => studio.add_material(row))
+  each_row(
+    "recipes.csv",
+    files.recipes,
+    ["recipe", "material", "weight"],
+    row => studio.add_ingredient(row),
+  )
+  each_row(
+    "limits.csv",
+    files.limits,
+    ["firing", "oxide", "min", "max"],
+    row => studio.add_limit(row),
+  )
+  studio
+}
+
+pub fn Studio.recipe(self, name: Str) -> Recipe? { @recipes.get(name_key(name)) }
+pub fn Studio.firing(self, name: Str) -> Firing? { @firings.get(name_key(name)) }
+pub fn Studio.all_recipes(self) -> List<Recipe> { @recipes.values() }
+pub fn Studio.all_firings(self) -> List<Firing> { @firings.values() }
+
+fn Studio.add_oxide(edit self, row: Row) {
+  name = row.text("oxide")
+  molecular_weight = MolecularWeight.of(row.number("molecular weight"))
+    else fail row.mistake("molecular weight can't be 0")
+  is_flux = match row.text("flux").lower_ascii() {
+    "yes" => true
+    "no" => false
+    else => fail row.mistake("flux must be yes or no")
+  }
+
+  @catalog.add_oxide(Oxide { name, molecular_weight, is_flux }) catch duplicate {
+    fail row.mistake("{duplicate.name} is listed twice")
+  }
+}
+
+fn Studio.add_material(edit self, row: Row) {
+  name = row.text("material")
+  var analysis = Analysis { contents: [] }
+  for key, cell in row.cells {
+    if key is "material" | "notes" { continue }
+    percent = Percent.of(row.number(key)) else fail row.mistake("{cell.column} is over 100%")
+    if key == "loi" {
+      analysis.loss_on_ignition = percent
+    } else {
+      analysis.contents.push(Content { oxide: cell.column, percent })
+    }
+  }
+
+  @catalog.add_material(name, analysis) catch duplicate {
+    fail row.mistake("{duplicate.name} is listed twice")
+  }
+}
+
+fn Studio.add_ingredient(edit self, row: Row) {
+  name = row.text("recipe")
+  material = row.text("material")
+  edit recipe = @recipes.get_or_insert(name_key(name), Recipe { name, ingredients: [] })
+
+  // Two versions of a recipe under one name would otherwise be judged as a mixture of both.
+  if recipe.ingredients.any(other => name_key(other.material) == name_key(material)) {
+    fail row.mistake("{material} is listed twice in {name}")
+  }
+
+  recipe.ingredients.push(Ingredient { material, weight: row.number("weight") })
+}
+
+fn Studio.add_limit(edit self, row: Row) {
+  name = row.text("firing")
+  oxides = row.text("oxide").split('+').map(oxide => copy unicode.trim(oxide))
+  if oxides.has("") or Set.of(oxides.map(oxide => name_key(oxide))).size < oxides.size {
+    fail row.mistake("a sum must name different oxides, as in K2O+Na2O")
+  }
+
+  (least, most) = (row.optional_number("min"), row.optional_number("max"))
+  if least is none and most is none { fail row.mistake("min and max are both blank") }
+  if least is some(low) and most is some(high) and low > high {
+    fail row.mistake("min is above max")
+  }
+
+  edit firing = @firings.get_or_insert(name_key(name), Firing { name, limits: [] })
+  firing.limits.push(Limit { oxides, min: least else 0, max: most })
+}
