@@ -1,0 +1,167 @@
+// Writes assessments for the potter to read.
+pub module
+
+import decimal
+import printf { replace_control_chars }
+import unicode { Align, format_table }
+import ./batch { Batch }
+import ./catalog { Number, Weight }
+import ./formula { Places, Problem, Term }
+import ./glaze { Assessment, Recipe }
+import ./leeway { Range }
+import ./limits { Finding }
+
+pub const caution: Str =
+  "These limits say nothing about food safety. That takes laboratory tests of fired ware.\n"
+
+pub fn describe(recipe: Recipe, firing: Str, batch: Batch, assessment: Assessment) -> Text {
+  claim result.ends_with(caution)
+
+  outcome: Str = if assessment.verdict.passes() {
+    "within the limits"
+  } else {
+    "outside the limits"
+  }
+
+  sections = [
+    headline(recipe, firing, outcome),
+    formula_lines(assessment.formula),
+    findings_table(assessment.verdict.findings),
+    ranges_table(recipe, assessment.ranges),
+    suggestions(recipe, batch, assessment),
+  ]
+  "{sections.join("\n")}\n{caution}"
+}
+
+pub fn describe_problem(recipe: Recipe, firing: Str, problem: Problem) -> Text {
+  headline(recipe, firing, "no verdict, because {problem}")
+}
+
+fn headline(recipe: Recipe, firing: Str, outcome: Str) -> Text {
+  replace_control_chars("{recipe.name} at {firing}: {outcome}") + "\n"
+}
+
+fn formula_lines(terms: [Term]) -> Text {
+  format_table([["Fluxes", list_terms(terms, true)], ["Others", list_terms(terms, false)]], [])
+}
+
+fn list_terms(terms: [Term], are_fluxes: Bool) -> Text {
+  chosen = terms.filter(term => term.oxide.is_flux == are_fluxes)
+  if chosen.is_empty() { return "none" }
+  chosen.map(term => "{term.oxide.name} {term.proportion.to_fixed(3)}").join(", ")
+}
+
+fn findings_table(findings: [Finding]) -> Text {
+  var rows: List<List<Text>> = [["Oxide", "Found", "Limit", "Verdict"]]
+  for finding in findings {
+    limit = finding.limit
+    rows.push([
+      limit.name(),
+      found_text(finding),
+      span(limit.min, limit.max),
+      finding.standing.name,
+    ])
+  }
+
+  format_table(rows, [:left, :right])
+}
+
+// Rounds a proportion so that it never seems to be on the wrong side of its limit.
+fn found_text(finding: Finding) -> Text {
+  limit = finding.limit
+  top = limit.max else limit.min
+  places = Places(max(3, max(places_in(limit.min), places_in(top))))
+  nearest = finding.proportion.to_fixed(places)
+  match finding.standing {
+    :low if nearest == fixed(limit.min, places) => finding.proportion.to_fixed(places, :floor)
+    :high if nearest == fixed(top, places) => finding.proportion.to_fixed(places, :ceiling)
+    else => nearest
+  }
+}
+
+fn ranges_table(recipe: Recipe, ranges: [Range?]) -> Text {
+  var rows: List<List<Text>> = [["Ingredient", "Weight", "Passes, if nothing else changes, at"]]
+  for at, ingredient in recipe.ingredients {
+    rows.push([
+      ingredient.material,
+      plain(ingredient.weight),
+      range_text(ranges[at], ingredient.weight),
+    ])
+  }
+
+  format_table(rows, [:left, :right])
+}
+
+// Rounds both ends inward, so that every weight that's shown passes. They're left as they are if
+// rounding would empty the range, or shut out the ingredient's present weight.
+fn range_text(permitted: Range?, present: Weight) -> Text {
+  range = permitted else return "no weight"
+  least_unit = fourth_digit(range.least)
+  least = (i128(range.least.units) + least_unit - 1) / least_unit * least_unit
+  most = range.most.units - range.most.units % fourth_digit(range.most)
+  loses_present = range.least <= present <= range.most and not (least <= present.units <= most)
+  shown = if least > most or loses_present {
+    range
+  } else {
+    Range { least: Weight.units(Int(least)), most: Weight.units(most) }
+  }
+
+  span(shown.least, if range.is_open_ended() { none } else { shown.most })
+}
+
+// What a weight's fourth significant digit is worth, in its smallest units.
+fn fourth_digit(weight: Weight) -> Int { 10.pow(max("{weight.units}".size - 4, 0)) }
+
+data Tile { title: Text, weights: List<Weight> }
+
+fn suggestions(recipe: Recipe, batch: Batch, assessment: Assessment) -> Text {
+  var tiles = List<Tile>()
+  if assessment.closest is :found(weights) {
+    tiles.push(Tile { title: "closest to the recipe", weights })
+  }
+
+  for change in assessment.adjustments {
+    title = "{change.direction} {recipe.ingredients[change.ingredient].material}"
+    tiles.push(Tile { title, weights: change.weights })
+  }
+
+  size = "{plain(batch.size)} in steps of {plain(batch.step)}"
+  if not tiles.is_empty() {
+    return "Batches of {size} that pass, to try on a test tile:\n{tiles_table(recipe, batch, tiles)}"
+  }
+
+  match assessment.closest {
+    :no_mixture =>
+      "No mixture of these materials passes. Offer another by listing it with a weight of 0.\n"
+    :too_coarse => "No batch of {size} passes. Try a larger batch or a finer step.\n"
+    :gave_up =>
+      "No batch of {size} was found, though one may exist. Try a larger batch or a finer step.\n"
+    :found(_) => panic("that would be a tile")
+  }
+}
+
+fn tiles_table(recipe: Recipe, batch: Batch, tiles: [Tile]) -> Text {
+  places = places_in(batch.step)
+  var rows: List<List<Text>> = [["Tile"] + List.filled_by(tiles.size, at => "#{at + 1}")]
+  for at, ingredient in recipe.ingredients {
+    rows.push([ingredient.material] + tiles.map(tile => fixed(tile.weights[at], places)))
+  }
+
+  var text = format_table(rows, [Align.left] + List.filled(tiles.size, Align.right))
+  for at, tile in tiles { text.add("#{at + 1}: {replace_control_chars(tile.title)}\n") }
+  text
+}
+
+fn span(least: Number, most: Number?) -> Text {
+  if most is some(end) { "{plain(least)} to {plain(end)}" } else { "{plain(least)} or more" }
+}
+
+fn plain(number: Number) -> Text { number.text().without_trailing_zeros() }
+
+fn places_in(number: Number) -> Int { (plain(number).cut('.').1 else "").size }
+
+// Pads a number with zeros, and never rounds it.
+fn fixed(number: Number, places: Int) -> Text {
+  units = decimal.read(number.text(), places) else panic("the number has no more places than that")
+  decimal.text(units, places)
+}

@@ -1,0 +1,75 @@
+import ./glaze { Ingredient, assess }
+import ./limits { Limit }
+import ./samples { sample_catalog }
+
+fn report_on(silica: Weight, limit: Limit, step: Weight = 0.1) -> Text {
+  recipe = Recipe {
+    name: "Lime",
+    ingredients: [
+      Ingredient { material: "Whiting", weight: 100 },
+      Ingredient { material: "Silica", weight: silica },
+    ],
+  }
+
+  batch = Batch { size: 100, step }
+  describe(recipe, "Cone 10", batch, assess(sample_catalog(), recipe, [limit], batch))
+}
+
+const glass = Limit { oxides: ["SiO2"], min: 2, max: 3 }
+
+test "a whole report" {
+  expect report_on(60.08, glass) == """
+    Lime at Cone 10: outside the limits
+
+    Fluxes  CaO 1.000
+    Others  SiO2 1.000
+
+    Oxide  Found  Limit   Verdict
+    SiO2   1.000  2 to 3  low
+
+    Ingredient  Weight  Passes, if nothing else changes, at
+    Whiting        100  33.34 to 50
+    Silica       60.08  120.2 to 180.2
+
+    Batches of 100 in steps of 0.1 that pass, to try on a test tile:
+    Tile       #1    #2    #3
+    Whiting  45.4  45.4  45.4
+    Silica   54.6  54.6  54.6
+    #1: closest to the recipe
+    #2: less Whiting
+    #3: more Silica
+
+    {caution}
+    """
+}
+
+test "a proportion that only just misses a limit isn't shown as meeting it" {
+  expect report_on(120.159999, glass).contains("1.999  2 to 3  low")
+  expect report_on(120.160001, glass).contains("2.000  2 to 3  ok")
+  expect report_on(180.240001, glass).contains("3.001  2 to 3  high")
+  expect report_on(120.17, Limit { oxides: ["SiO2"], min: 2.0001 })
+    .contains("2.0002  2.0001 or more  ok")
+}
+
+test "a range is shown in full where rounding would mislead" {
+  expect range_text(Range { least: 10.0001, most: 10.0002 }, 5) == "10.0001 to 10.0002"
+  expect range_text(Range { least: 10.0001, most: 20 }, 10.001) == "10.0001 to 20"
+  expect range_text(none, 1) == "no weight"
+}
+
+test "a range that's shown lies within the real one" (range: Range, present: Weight) {
+  ends = range_text(range, present).words().filter_map(word => Number.read(word))
+  expect ends.size == (if range.is_open_ended() { 1 } else { 2 })
+  expect ends.is_sorted() and ends.all(end => range.least <= end <= range.most)
+}
+
+test "the report says why there's nothing to try" {
+  expect report_on(1, Limit { oxides: ["MgO"], min: 0.1 }).contains("No mixture of these")
+  expect report_on(1, glass, step: 25).contains("No batch of 100 in steps of 25 passes.")
+}
+
+test "only the caution speaks of food or safety" (silica: Weight) {
+  text = report_on(silica, glass)
+  rest = text.trim_suffix(caution).lower_ascii()
+  expect not rest.contains("food") and not rest.contains("safe")
+}
