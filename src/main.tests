@@ -1,0 +1,79 @@
+// These tests run the real main on a simulated machine, which holds the example studio.
+import server/scenarios { CommandResult, run_command, write_file }
+
+const oxides: Str = embed "../examples/studio/oxides.csv"
+const materials: Str = embed "../examples/studio/materials.csv"
+const recipe_rows: Str = embed "../examples/studio/recipes.csv"
+const limits: Str = embed "../examples/studio/limits.csv"
+
+fn with_tool(scene: fn()) {
+  scenarios.run(
+    main,
+    autostart: false,
+    files: [
+      ("studio/oxides.csv", oxides),
+      ("studio/materials.csv", materials),
+      ("studio/recipes.csv", recipe_rows),
+      ("studio/limits.csv", limits),
+    ],
+    scene,
+  )
+}
+
+fn headlines(arguments: Str) -> (Int, List<Text>) {
+  ran = run_command(arguments)
+  (
+    ran.exit_code,
+    ran.stdout.lines().filter(line => line.contains(" at Cone ")).map(line => copy line),
+  )
+}
+
+fn refusal(message: Str) -> CommandResult {
+  CommandResult { exit_code: 2, stderr: "glaze: {message}\n" }
+}
+
+test "each firing has its own limits" with scenarios {
+  with_tool(() => {
+    expect headlines("studio 'cone 6' gloss") == (0, ["Gloss at Cone 6: within the limits"])
+    expect headlines("studio 'cone 10' gloss") == (1, ["Gloss at Cone 10: outside the limits"])
+  })
+}
+
+test "a recipe without a verdict doesn't stop the others" with scenarios {
+  with_tool(() => {
+    expect headlines("studio 'cone 10' ash clear")
+      == (
+        3,
+        [
+          "Ash at Cone 10: no verdict, because there is no analysis of Wood Ash",
+          "Clear at Cone 10: within the limits",
+        ],
+      )
+    expect headlines("studio 'cone 10'").1.size == 4
+  })
+}
+
+test "suggestions follow --batch and --step" with scenarios {
+  with_tool(() => {
+    expect run_command("studio 'cone 10' clear --batch 5000 --step 5").stdout
+      .contains("Feldspar  2000\nSilica    1500\nWhiting   1000\nKaolin     500\n")
+  })
+}
+
+test "bad input prints no verdict at all" with scenarios {
+  with_tool(() => {
+    expect run_command("studio raku")
+      == refusal("limits.csv has no limits for raku, only for Cone 6, Cone 10")
+    expect run_command("studio 'cone 6' gloss blue")
+      == refusal("recipes.csv has no recipe called blue")
+    expect run_command("shed raku") == refusal("\"shed/oxides.csv\": no such file or folder")
+    expect run_command("studio raku --step 3")
+      == refusal("--batch must be a multiple of --step, and neither can be 0 (see --help)")
+
+    write_file("studio/recipes.csv", "recipe,material,weight\n")
+    expect run_command("studio 'cone 6'") == refusal("recipes.csv has no recipes")
+    write_file("studio/recipes.csv", "recipe,material,weight\nBlue,Silica,-1\n")
+    expect run_command("studio 'cone 6'")
+      == refusal("recipes.csv, line 2: weight can't be negative")
+  })
+}
