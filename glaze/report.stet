@@ -80,7 +80,7 @@ fn found_text(finding: Finding) -> Text {
 }
 
 fn ranges_table(recipe: Recipe, ranges: [Range?]) -> Text {
-  var rows: List<List<Text>> = [["Ingredient", "Weight", "Passes, if nothing else changes, at"]]
+  var rows: List<List<Text>> = [["Ingredient", "Weight", "Range, if nothing else changes"]]
   for at, ingredient in recipe.ingredients {
     rows.push([
       ingredient.material,
@@ -95,7 +95,7 @@ fn ranges_table(recipe: Recipe, ranges: [Range?]) -> Text {
 // Rounds both ends inward, so that every weight that's shown passes. They're left as they are if
 // rounding would empty the range, or shut out the ingredient's present weight.
 fn range_text(permitted: Range?, present: Weight) -> Text {
-  range = permitted else return "no weight"
+  range = permitted else return "none passes"
   least_unit = fourth_digit(range.least)
   least = (i128(range.least.units) + least_unit - 1) / least_unit * least_unit
   most = range.most.units - range.most.units % fourth_digit(range.most)

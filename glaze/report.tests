@@ -27,7 +27,7 @@ test "a whole report" {
     Oxide  Found  Limit   Verdict
     SiO2   1.000  2 to 3  low
 
-    Ingredient  Weight  Passes, if nothing else changes, at
+    Ingredient  Weight  Range, if nothing else changes
     Whiting        100  33.34 to 50
     Silica       60.08  120.2 to 180.2
 
@@ -54,7 +54,7 @@ test "a proportion that only just misses a limit isn't shown as meeting it" {
 test "a range is shown in full where rounding would mislead" {
   expect range_text(Range { least: 10.0001, most: 10.0002 }, 5) == "10.0001 to 10.0002"
   expect range_text(Range { least: 10.0001, most: 20 }, 10.001) == "10.0001 to 20"
-  expect range_text(none, 1) == "no weight"
+  expect range_text(none, 1) == "none passes"
 }
 
 test "a range that's shown lies within the real one" (range: Range, present: Weight) {
