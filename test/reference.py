@@ -1,0 +1,121 @@
+#!/usr/bin/env python3
+"""Runs the built command on a large made-up studio, and checks its report in exact fractions."""
+import csv
+import os
+import random
+import re
+import subprocess
+from fractions import Fraction
+
+FLUXES = {"Li2O": "29.8814", "Na2O": "61.9789", "K2O": "94.196", "MgO": "40.3044", "CaO": "56.0774"}
+OTHERS = {"B2O3": "69.6182", "Al2O3": "101.9613", "Fe2O3": "159.6882", "SiO2": "60.0843"}
+OXIDES = FLUXES | OTHERS
+LIMITS = {
+    "K2O+Na2O": ("0.2", "0.35"),
+    "CaO": ("0.3", "0.6"),
+    "MgO": ("0", "0.3"),
+    "B2O3": ("0", "0.3"),
+    "Al2O3": ("0.3", "0.45"),
+    "SiO2": ("2.5", "3.5"),
+}
+rng = random.Random(1)
+
+
+def make_analysis():
+    analysis = {oxide: rng.uniform(0.1, 10) for oxide in rng.sample(list(OXIDES), 4)}
+    analysis |= {"CaO": rng.uniform(0.1, 15), "Al2O3": rng.uniform(0, 25), "SiO2": rng.uniform(20, 70)}
+    return {oxide: f"{percent:.2f}" for oxide, percent in analysis.items()}
+
+
+def make_recipe(size):
+    return {name: rng.randint(1, 40) for name in rng.sample(list(MATERIALS), size)}
+
+
+MATERIALS = {f"M{number}": make_analysis() for number in range(2000)}
+RECIPES = [make_recipe(size) for size in list(range(2, 14)) * 25 + [20, 30]]
+
+
+def save(name, rows):
+    with open(f"studio/{name}.csv", "w", newline="") as file:
+        csv.writer(file).writerows(rows)
+
+
+def save_studio():
+    os.mkdir("studio")
+    save("oxides", [["oxide", "molecular weight", "flux"]]
+         + [[name, weight, "yes" if name in FLUXES else "no"] for name, weight in OXIDES.items()])
+    save("materials", [["material", *OXIDES]]
+         + [[name, *map(analysis.get, OXIDES)] for name, analysis in MATERIALS.items()])
+    save("recipes", [["recipe", "material", "weight"]]
+         + [[at, *line] for at, recipe in enumerate(RECIPES) for line in recipe.items()])
+    save("limits", [["firing", "oxide", "min", "max"]]
+         + [["hot", name, *ends] for name, ends in LIMITS.items()])
+
+
+def formula(recipe):
+    moles = dict.fromkeys(OXIDES, 0)
+    for material, weight in recipe.items():
+        for oxide, percent in MATERIALS[material].items():
+            moles[oxide] += weight * Fraction(percent) / Fraction(OXIDES[oxide])
+    flux = sum(moles[oxide] for oxide in FLUXES)
+    return {oxide: amount / flux for oxide, amount in moles.items()}
+
+
+def standings(recipe):
+    unity, found = formula(recipe), []
+    for name, (least, most) in LIMITS.items():
+        value = sum(unity[oxide] for oxide in name.split("+"))
+        found.append("low" if value < Fraction(least) else "high" if value > Fraction(most) else "ok")
+    return found
+
+
+def passes(recipe):
+    return set(standings(recipe)) == {"ok"}
+
+
+def cells(table):
+    return [re.split(r"  +", line) for line in table.splitlines()[1:]]
+
+
+def check_range(recipe, material, shown):
+    if shown == "none passes":
+        assert not any(passes(recipe | {material: weight}) for weight in (0, 10, 100))
+        return
+    least, _, most = shown.split()
+    # An end is shown to four digits, so the real one is within 0.2% of it.
+    for end, beyond in ((least, Fraction("0.998")), (most, Fraction("1.002"))):
+        weight = 10**12 if end == "more" else Fraction(end)
+        assert passes(recipe | {material: weight})
+        assert end in ("0", "more") or not passes(recipe | {material: weight * beyond})
+
+
+def check_report(recipe, report):
+    headline, unity, findings, ranges, tiles, caution = report.split("\n\n")
+    assert headline.endswith("within the limits" if passes(recipe) else "outside the limits")
+    shown = dict(re.findall(r"(\w+) (\d+\.\d+)", unity))
+    for oxide, value in formula(recipe).items():
+        assert abs(Fraction(shown.get(oxide, 0)) - value) <= Fraction("0.0005")
+    assert [row[-1] for row in cells(findings)] == standings(recipe)
+    for material, _, span in cells(ranges):
+        check_range(recipe, material, span)
+    assert "nothing about food safety" in caution
+
+    if tiles.startswith("No mixture"):
+        assert all(row[-1] == "none passes" for row in cells(ranges))
+        return
+    assert tiles.startswith("Batches of 100"), tiles
+    names, *columns = zip(*cells(tiles)[1:1 + len(recipe)])
+    for column in columns:
+        weights = [Fraction(cell) for cell in column]
+        assert sum(weights) == 100 and passes(dict(zip(names, weights)))
+
+
+save_studio()
+ran = subprocess.run([os.environ["PROGRAM"], "studio", "hot"], capture_output=True, text=True)
+assert (ran.returncode, ran.stderr) == (1, ""), ran.stderr
+for recipe, report in zip(RECIPES, re.split(r"\n\n-+\n\n", ran.stdout), strict=True):
+    try:
+        check_report(recipe, report)
+    except AssertionError:
+        print(report)
+        raise
