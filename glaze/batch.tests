@@ -45,7 +45,22 @@ test "each reason for finding no batch is told apart" {
 
   judge = judge_for(leach, cone_10)
   expect closest(judge, [4, 3, 2, 1], Batch { size: each(1, 2), step: 1 }) == :too_coarse
-  expect closest(judge, [1, 1, 7, 1], tile, max_tries: 1) == :gave_up
+
+  pinpoint = judge_for(leach, [Limit { oxides: ["SiO2"], min: 3, max: 3 }])
+  expect closest(pinpoint, [1, 1, 7, 1], tile, max_tries: 1) == :gave_up
+}
+
+test "two sources of silica don't use up the tries" {
+  judge = judge_for(
+    ["Feldspar", "Silica", "Kaolin", "Silica", "Whiting"],
+    [
+      Limit { oxides: ["K2O", "Na2O"], min: 0.22325, max: 0.24675 },
+      Limit { oxides: ["Al2O3"], min: 0.3705, max: 0.4095 },
+      Limit { oxides: ["SiO2"], min: 3.69645, max: 4.08555 },
+    ],
+  )
+  weights = [3, 7, 8, 23, each(1..30)].map(grams)
+  expect closest(judge, weights, Batch { size: 100, step: 0.01 }, max_tries: 50) is :found(_)
 }
 
 test "the search copes with the largest batch, and with two materials that are alike" {

@@ -20,9 +20,10 @@ pub fn nearest(conditions: [Condition], start: [Int], max_tries: Size) -> Outcom
     most: List.filled(start.size, start.sum()),
   }
 
-  var program = program_for(conditions, start, region)
+  limits = conditions.map(in_lowest_terms)
+  var program = program_for(limits, start, region)
   var pending: List<Region> = [region]
-  var best: List<Int>? = none
+  var best = round_with_margins(copy program, limits, start)
   for _ in 0..max_tries {
     next = pending.pop() else break
     change_region(edit program, region, next)
@@ -31,8 +32,8 @@ pub fn nearest(conditions: [Condition], start: [Int], max_tries: Size) -> Outcom
     solution = program.solve() else continue
     if best is some(steps) and not may_beat(solution, steps_moved(start, steps)) { continue }
     shares = shares_of(solution, start)
-    if shares.find_where(share => share.rest != :nothing) is some(at) {
-      pending.append(region.split(at, shares[at]))
+    if shares.find_where(share => not share.rest.is_zero()) is some(at) {
+      pending.append(region.split(at, shares[at], solution.denominator))
     } else {
       best = shares.map(share => share.whole)
     }
@@ -47,24 +48,49 @@ pub fn nearest(conditions: [Condition], start: [Int], max_tries: Size) -> Outcom
   }
 }
 
+// Finds a first answer by rounding the best solution, and aiming further inside each limit that the
+// rounding broke. Without one, branching can trade two similar materials a step at a time until the
+// tries run out. A margin more than doubles each time, so it soon outgrows any rounding error.
+fn round_with_margins(take program: Program, limits: [Constraint], start: [Int]) -> List<Int>? {
+  first_limit = program.constraint_count() - limits.size
+  var margins = List.filled(limits.size, Integer.from_int(0))
+  loop {
+    steps = rounded(shares_of(try program.solve(), start), start.sum())
+    broken = limits.find_where(limit => slack(limit, steps).sign() < 0) else return steps
+    extra = margins[broken].sub(slack(limits[broken], steps))
+    margins[broken] = margins[broken].add(extra)
+    program.loosen(first_limit + broken, extra.neg())
+  }
+}
+
+// Rounds down, and gives the steps that are left over to the shares that lost the most.
+fn rounded(shares: [Share], total: Int) -> List<Int> {
+  var steps = shares.map(share => share.whole)
+  var order = List.filled_by(shares.size, at => at)
+  order.sort_with((a, b) => shares[a].rest.compare(shares[b].rest) > 0)
+  left_over = total - steps.sum()
+  for at in order[..left_over] { steps[at] += 1 }
+  steps
+}
+
 // Bounds on each ingredient's steps.
 data Region { fewest: List<Int>, most: List<Int> }
 
-// An ingredient's steps in a solution, which needn't be whole.
-data Share { whole: Int, rest: Rest }
-type Rest = nothing | under_half | half_or_more
+// An ingredient's steps in a solution, which needn't be whole. `rest` is over its denominator.
+data Share { whole: Int, rest: Integer }
 
 // Returns the parts on either side of a share. The nearer comes last, so that it's tried first.
-fn Region.split(self, ingredient: Int, share: Share) -> List<Region> {
+fn Region.split(self, ingredient: Int, share: Share, denominator: Integer) -> List<Region> {
   var below = self, above = self
   below.most[ingredient] = share.whole
   above.fewest[ingredient] = share.whole + 1
-  if share.rest == :under_half { [above, below] } else { [below, above] }
+  if share.rest.mul_int(2).compare(denominator) < 0 { [above, below] } else { [below, above] }
 }
 
 // The variables are the steps added to each ingredient, and then the steps taken from each. The
 // region's constraints come first, two for each ingredient, where `change_region` expects them.
-fn program_for(conditions: [Condition], start: [Int], region: Region) -> Program {
+// The limits come last.
+fn program_for(limits: [Constraint], start: [Int], region: Region) -> Program {
   var constraints = List<Constraint>()
   for at in 0..start.size {
     only_this = List.filled_by(start.size, i => if i == at { 1 } else { 0 })
@@ -72,14 +98,14 @@ fn program_for(conditions: [Condition], start: [Int], region: Region) -> Program
   }
 
   constraints.append(between(List.filled(start.size, 1), start.sum(), start.sum()))
-  constraints.append(conditions.map(in_lowest_terms))
+  constraints.extend(limits)
   Program(2 * start.size, constraints.map(constraint => in_changes(constraint, start)))
 }
 
 fn change_region(edit program: Program, from: Region, to: Region) {
   for at in 0..to.fewest.size {
-    program.loosen(2 * at, from.fewest[at] - to.fewest[at])
-    program.loosen(2 * at + 1, to.most[at] - from.most[at])
+    program.loosen(2 * at, Integer.from_int(from.fewest[at] - to.fewest[at]))
+    program.loosen(2 * at + 1, Integer.from_int(to.most[at] - from.most[at]))
   }
 }
 
@@ -109,9 +135,15 @@ fn in_lowest_terms(condition: Condition) -> Constraint {
 
 // Restates a constraint on the steps as one on what's added to `start` and taken from it.
 fn in_changes(constraint: Constraint, start: [Int]) -> Constraint {
-  var constant = constraint.constant
-  for at, steps in start { constant = constant.add(constraint.rates[at].mul_int(steps)) }
+  constant = slack(constraint, start)
   Constraint { rates: constraint.rates + constraint.rates.map(rate => rate.neg()), constant }
+}
+
+// How much room the steps leave, which is negative if they break the constraint.
+fn slack(constraint: Constraint, steps: [Int]) -> Integer {
+  var total = constraint.constant
+  for at, count in steps { total = total.add(constraint.rates[at].mul_int(count)) }
+  total
 }
 
 fn shares_of(solution: Solution, start: [Int]) -> List<Share> {
@@ -119,15 +151,7 @@ fn shares_of(solution: Solution, start: [Int]) -> List<Share> {
     change = solution.values[at].sub(solution.values[start.size + at])
     division = change.div_rem_floor(solution.denominator) else panic("a denominator is positive")
     whole_change = division.quotient.to_int() else panic("a change is no larger than the batch")
-    rest: Rest = if division.remainder.is_zero() {
-      :nothing
-    } else if division.remainder.mul_int(2).compare(solution.denominator) < 0 {
-      :under_half
-    } else {
-      :half_or_more
-    }
-
-    Share { whole: start[at] + whole_change, rest }
+    Share { whole: start[at] + whole_change, rest: division.remainder }
   })
 }
 

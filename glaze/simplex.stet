@@ -31,16 +31,18 @@ pub fn Program.new(variables: Size, constraints: [Constraint]) -> Program {
   }
 }
 
+pub fn Program.constraint_count(self) -> Size { @basic.size }
+
 // Adds to a constraint's constant. The next `solve` starts from the last solution, so it's quick.
-pub fn Program.loosen(edit self, constraint: Int, amount: Int) {
-  if amount == 0 { return }
+pub fn Program.loosen(edit self, constraint: Int, amount: Integer) {
+  if amount.is_zero() { return }
   width = @nonbasic.size
   slack = width + constraint
   if @basic.find(slack) is some(at) {
-    @rows[at][width] = @rows[at][width].add(@denominator.mul_int(amount))
+    @rows[at][width] = @rows[at][width].add(@denominator.mul(amount))
   } else {
     column = @nonbasic.find(slack) else panic("a variable is basic or nonbasic")
-    for edit row in @rows { row[width] = row[width].sub(row[column].mul_int(amount)) }
+    for edit row in @rows { row[width] = row[width].sub(row[column].mul(amount)) }
   }
 }
 

@@ -52,7 +52,7 @@ type Place = Int where 0 <= it < 3
 test "finds it again after a constraint moves" (first: [Line; 3], moves: List<(Place, Small)>) {
   var lines = first, program = program_of(first)
   for (at, c) in moves {
-    program.loosen(at, c - lines[at].c)
+    program.loosen(at, Integer.from_int(c - lines[at].c))
     lines[at].c = c
     expect_best(program.solve(), lines)
   }
