@@ -117,7 +117,7 @@ data Tile { title: Text, weights: List<Weight> }
 fn suggestions(recipe: Recipe, batch: Batch, assessment: Assessment) -> Text {
   var tiles = List<Tile>()
   if assessment.closest is :found(weights) {
-    tiles.push(Tile { title: "closest to the recipe", weights })
+    tiles.push(Tile { title: "the closest found to the recipe", weights })
   }
 
   for change in assessment.adjustments {

@@ -35,7 +35,7 @@ test "a whole report" {
     Tile       #1    #2    #3
     Whiting  45.4  45.4  45.4
     Silica   54.6  54.6  54.6
-    #1: closest to the recipe
+    #1: the closest found to the recipe
     #2: less Whiting
     #3: more Silica
 
