@@ -16,3 +16,24 @@
 5. Suggested weights add up exactly to my batch size.
 6. Suggested weights still pass after they're rounded for my scale.
 7. No result ever tells me that a glaze is food safe.
+
+## Other rules
+- A proportion that lies exactly on a limit passes. An oxide with no limit isn't judged, and one
+  that no material supplies counts as 0.
+- An analysis is used as written, whatever it adds up to. A blank cell is 0. A row with no oxide
+  above 0 is no analysis, unless its LOI is 100, as a gum's is.
+- A material without an analysis prevents a verdict even at a weight of 0. So do a recipe with no
+  flux, an empty list of limits, and a supplied or limited oxide with no molecular weight.
+- Colorants and other additions are ordinary ingredients. They count toward the batch size, and a
+  suggestion may change them or leave them out.
+- Names match whatever their case. An oxide or a material that's listed twice is refused, as is a
+  material that's twice in one recipe.
+- Files are UTF-8, with commas between cells and a point in numbers. A number with more than six
+  decimal places, or above about 9.2 trillion, is refused and never rounded. A mistake in any row
+  stops the whole run.
+- A printed range is rounded inward to four digits, unless that would empty it or shut out the
+  present weight. A proportion that misses a limit is never rounded onto it in the table of limits.
+- Suggestions change as little as they can, so they tend to lie just inside a limit.
+- The search for the closest batch makes 2,000 tries, and then gives the best that it has. Where the
+  limits are about as narrow as one step's effect it may have none, and says that one may exist. An
+  adjustment of one ingredient is left out if 1,000 further steps give no rounding that passes.
