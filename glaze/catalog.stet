@@ -26,9 +26,21 @@ pub data Duplicate { name: Text }
 
 pub type Catalog { oxides: Map<Text, Oxide>, analyses: Map<Text, Analysis> }
 
-pub fn Catalog.new() -> Catalog { Catalog { oxides: Map(), analyses: Map() } }
+pub fn Catalog.new() -> Catalog {
+  claim every name: Text { result.oxide(name) is none and result.analysis(name) is none }
+
+  Catalog { oxides: Map(), analyses: Map() }
+}
 
 pub fn Catalog.add_oxide(edit self, take oxide: Oxide) fails Duplicate {
+  claim fails == ((old self).oxide(oxide.name) is not none)
+  claim if succeeds { @oxide(oxide.name) == oxide } else { identical(self, old self) }
+  claim every other: Text {
+    name_key(other) == name_key(oxide.name) or @oxide(other) == (old self).oxide(other)
+  }
+
+  claim identical(@analyses, old @analyses)
+
   key = name_key(oxide.name)
   if @oxides.has(key) { fail Duplicate { name: oxide.name } }
   @oxides[key] = oxide
@@ -36,20 +48,49 @@ pub fn Catalog.add_oxide(edit self, take oxide: Oxide) fails Duplicate {
 
 // Refuses a second analysis of a material, since the old one might then be used for the new.
 pub fn Catalog.add_material(edit self, name: Str, take analysis: Analysis) fails Duplicate {
+  claim fails == (old @analyses).has(name_key(name))
+  claim if fails { identical(self, old self) }
+  claim if succeeds {
+    @analysis(name) == if analysis.is_blank() { none } else { analysis }
+  }
+
+  claim every other: Text {
+    name_key(other) == name_key(name) or @analysis(other) == (old self).analysis(other)
+  }
+
+  claim identical(@oxides, old @oxides)
+
   key = name_key(name)
   if @analyses.has(key) { fail Duplicate { name } }
   @analyses[key] = analysis
 }
 
-pub fn Catalog.oxide(self, name: Str) -> Oxide? { @oxides.get(name_key(name)) }
+pub fn Catalog.oxide(self, name: Str) -> Oxide? {
+  claim if result is some(found) { @listed_oxides().has(found) }
 
-// Returns the oxides in the order in which they were added.
-pub fn Catalog.all_oxides(self) -> List<Oxide> { @oxides.values() }
+  @oxides.get(name_key(name))
+}
+
+// The oxides in the order in which they were added.
+pub spec fn Catalog.listed_oxides(self) -> [Oxide] {
+  @oxides.entry_list().map(entry => entry.value)
+}
+
+pub fn Catalog.all_oxides(self) -> List<Oxide> {
+  claim result == @listed_oxides()
+
+  @oxides.values()
+}
 
 // Returns none if the material isn't listed, or if its analysis is blank.
 pub fn Catalog.analysis(self, material: Str) -> Analysis? {
   claim (result is none)
     == (not (@analyses.get(name_key(material)) is some(listed) and not listed.is_blank()))
+
+  // No mineral is taken to leave nothing in the glaze.
+  claim if result is some(found) {
+    found.loss_on_ignition == 100 or found.contents.any(content => content.percent > 0)
+  }
 
   analysis = try @analyses.get(name_key(material))
   if analysis.is_blank() { none } else { analysis }
