@@ -11,6 +11,14 @@ pub type Weight = Number where it >= 0
 
 pub data Oxide { name: Text, molecular_weight: MolecularWeight, is_flux: Bool }
 
+internal fn Oxide.is_called(self, name: Str) -> Bool {
+  claim every catalog: Catalog {
+    if catalog.oxide(@name) == self { result == (catalog.oxide(name) == self) }
+  }
+
+  name_key(name) == name_key(@name)
+}
+
 // An oxide's share of a raw material's weight.
 pub data Content { oxide: Text, percent: Percent }
 
@@ -25,6 +33,7 @@ pub fn Analysis.is_blank(self) -> Bool {
 pub data Duplicate { name: Text }
 
 pub type Catalog { oxides: Map<Text, Oxide>, analyses: Map<Text, Analysis> }
+  claim every key, oxide in @oxides { key == name_key(oxide.name) }
 
 pub fn Catalog.new() -> Catalog {
   claim every name: Text { result.oxide(name) is none and result.analysis(name) is none }
@@ -66,7 +75,9 @@ pub fn Catalog.add_material(edit self, name: Str, take analysis: Analysis) fails
 }
 
 pub fn Catalog.oxide(self, name: Str) -> Oxide? {
-  claim if result is some(found) { @listed_oxides().has(found) }
+  claim if result is some(found) {
+    @listed_oxides().has(found) and @oxides.get(name_key(found.name)) == found
+  }
 
   @oxides.get(name_key(name))
 }

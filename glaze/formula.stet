@@ -3,8 +3,9 @@
 pub module
 
 import big { Integer }
-import ./catalog { Catalog, Oxide, Percent, Weight }
-import ./linear { Linear }
+import ./catalog { Catalog, Content, Oxide, Percent, Weight }
+import ./chemistry { Chemistry, Group, contents_of, product_of_weights }
+import ./linear { Linear, floor_quotient }
 
 // Why a recipe gets no verdict.
 pub type Problem =
@@ -39,72 +40,198 @@ pub type Places = Int where 1 <= it <= 18
 
 pub data Term { oxide: Oxide, proportion: Proportion }
 
-// One oxide that one of a blend's materials supplies.
-data Supply { material: Size, oxide: Oxide, percent: Percent }
+// One oxide that a material supplies.
+data Supply { oxide: Oxide, percent: Percent }
 
 // A list of materials, all of which have been analyzed, that can be mixed in any weights.
 pub type Blend {
   pub readonly materials: List<Text>,
-  supplies: List<Supply>,
+  pub readonly chemistry: ProofOnly<Chemistry>,
+  supplies: List<List<Supply>>,  // There's a list for each material.
   oxides: List<Oxide>,
   // A multiple of every molecular weight. Moles are multiplied by it, which keeps them whole, and
   // it cancels out of a proportion.
   common_multiple: Integer,
 }
+  claim @materials == @chemistry.materials
+  claim are_supplies(@supplies, @chemistry)
+  claim @oxides == @chemistry.oxides()
+  claim @common_multiple.value() == @chemistry.scale()
+
+spec fn are_supplies(supplies: [List<Supply>], chemistry: Chemistry) -> Bool {
+  supplies.size == chemistry.materials.size and every at, material in chemistry.materials {
+    are_found_in(supplies[at], chemistry.catalog, contents_of(chemistry.catalog, material))
+  }
+}
+
+spec fn are_found_in(supplies: [Supply], catalog: Catalog, contents: [Content]) -> Bool {
+  supplies.size == contents.size and every at, content in contents {
+    catalog.oxide(content.oxide) == supplies[at].oxide and content.percent == supplies[at].percent
+  }
+}
 
 pub fn Blend.new(catalog: Catalog, materials: [Text]) -> Blend fails Problem {
+  spec chemistry = Chemistry { catalog, materials }
+
   claim if materials.any(material => catalog.analysis(material) is none) { fails :no_analysis(_) }
-  claim if succeeds { result.materials == materials }
+  claim succeeds == (chemistry.is_analyzed() and chemistry.has_molecular_weights())
+  claim if succeeds {
+    result.materials == materials and identical(result.chemistry, chemistry)
+  }
 
   unknown = materials.filter(material => catalog.analysis(material) is none)
   if not unknown.is_empty() { fail :no_analysis(unknown) }
 
-  supplies = find_supplies(catalog, materials)
-  oxides = catalog.all_oxides().filter(oxide => supplies.any(supply => supply.oxide == oxide))
+  var supplies = List<List<Supply>>()
+  for at, material in materials {
+    invariant supplies.size == at
+    invariant every i in 0..at {
+      are_found_in(supplies[i], catalog, contents_of(catalog, materials[i]))
+    }
+
+    supplies.push(find_supplies(catalog, material))
+  }
+
+  oxides = supplied_oxides(catalog, supplies, proof_only(chemistry))
   var common_multiple = Integer.from_int(1)
-  for oxide in oxides {
+  for at, oxide in oxides {
+    invariant common_multiple.value() == product_of_weights(oxides[..at])
+
     common_multiple = common_multiple.mul_int(oxide.molecular_weight.units)
   }
 
-  Blend { materials, supplies, oxides, common_multiple }
+  Blend { materials, chemistry: proof_only(chemistry), supplies, oxides, common_multiple }
 }
 
-fn find_supplies(catalog: Catalog, materials: [Text]) -> List<Supply> fails Problem {
-  var supplies = List<Supply>()
-  for material, name in materials {
-    analysis = catalog.analysis(name) else panic("every material has an analysis")
-    for content in analysis.contents {
-      if content.percent == 0 { continue }
-      oxide = catalog.oxide(content.oxide) else fail :no_molecular_weight(content.oxide)
-      supplies.push(Supply { material, oxide, percent: content.percent })
+fn supplied_oxides(
+  catalog: Catalog,
+  supplies: [List<Supply>],
+  chemistry: ProofOnly<Chemistry>,
+) -> List<Oxide> {
+  proved require identical(catalog, chemistry.catalog), are_supplies(supplies, chemistry)
+  claim result == chemistry.oxides()
+
+  prove every oxide in catalog.listed_oxides() {
+    is_supplied(supplies, oxide) == chemistry.supplies(oxide)
+  } by {
+    supplied_alike(supplies, chemistry, oxide)
+  }
+
+  proof filter_same(
+    catalog.listed_oxides(),
+    oxide => is_supplied(supplies, oxide),
+    oxide => chemistry.supplies(oxide),
+  )
+  catalog.all_oxides().filter(oxide => is_supplied(supplies, oxide))
+}
+
+proof fn supplied_alike(supplies: [List<Supply>], chemistry: Chemistry, oxide: Oxide) {
+  require are_supplies(supplies, chemistry)
+  claim is_supplied(supplies, oxide) == chemistry.supplies(oxide)
+}
+
+fn is_supplied(supplies: [List<Supply>], oxide: Oxide) -> Bool {
+  supplies.any(supplied => supplied.any(supply => supply.oxide == oxide))
+}
+
+fn find_supplies(catalog: Catalog, material: Str) -> List<Supply> fails Problem {
+  spec contents = contents_of(catalog, material)
+
+  claim succeeds == every content in contents { catalog.oxide(content.oxide) is not none }
+  claim if succeeds { are_found_in(result, catalog, contents) }
+
+  analysis = catalog.analysis(material) else panic("every material has an analysis")
+  analysis.contents.filter(content => content.percent > 0).map(content => {
+    oxide = catalog.oxide(content.oxide) else fail Problem.no_molecular_weight(content.oxide)
+    Supply { oxide, percent: content.percent }
+  })
+}
+
+// The moles of a group's oxides: weight times percent, over molecular weight.
+internal fn Blend.moles(self, group: Group) -> Linear {
+  claim measures(result, @chemistry, group)
+
+  Linear { rates: List.filled_by(@materials.size, material => @moles_per_unit(group, material)) }
+}
+
+fn Blend.moles_per_unit(self, group: Group, material: Size) -> Integer {
+  require material < @materials.size
+  claim result.value() == @chemistry.moles_per_unit(group, @materials[material])
+
+  spec contents = contents_of(@chemistry.catalog, @materials[material])
+  prove are_found_in(@supplies[material], @chemistry.catalog, contents)
+  var total = Integer.from_int(0)
+  for at, supply in @supplies[material] {
+    invariant total.value() == contents[..at].sum(content => @chemistry.moles_from(group, content))
+
+    prove @chemistry.catalog.oxide(contents[at].oxide) == supply.oxide
+    prove contents[at].percent == supply.percent
+    prove @chemistry.catalog.oxide(supply.oxide.name) == supply.oxide
+    proof sum_join(contents[..at], [contents[at]], content => @chemistry.moles_from(group, content))
+    spec before = total.value()
+    if supply.is_in(group) { total = total.add(supply.moles(@common_multiple)) }
+    prove total.value() == before + @chemistry.moles_from(group, contents[at])
+  }
+
+  total
+}
+
+fn Supply.is_in(self, group: Group) -> Bool {
+  claim every chemistry: Chemistry {
+    if chemistry.catalog.oxide(@oxide.name) == @oxide { result == chemistry.is_in(group, @oxide) }
+  }
+
+  match group {
+    :fluxes => @oxide.is_flux
+    :only(oxide) => @oxide == oxide
+    :named(names) => names.any(name => @oxide.is_called(name))
+  }
+}
+
+fn Supply.moles(self, scale: Integer) -> Integer {
+  proved require scale.value() > 0
+  claim result.value() == scale.value() * @percent.units / @oxide.molecular_weight.units
+
+  floor_quotient(scale.mul_int(@percent.units), Integer.from_int(@oxide.molecular_weight.units))
+}
+
+// Whether an amount is the moles of a group's oxides, whatever the weights.
+pub spec fn measures(amount: Linear, chemistry: Chemistry, group: Group) -> Bool {
+  amount.rates.size == chemistry.materials.size and every weights: List<Weight> {
+    if weights.size == chemistry.materials.size {
+      amount.value(weights) == chemistry.moles(group, weights)
     }
   }
-
-  supplies
-}
-
-// The moles of all the oxides that are counted: weight times percent, over molecular weight.
-internal fn Blend.moles(self, is_counted: pure fn(Oxide) -> Bool) -> Linear {
-  var rates = List.filled(@materials.size, Integer.from_int(0))
-  for supply in @supplies {
-    if not is_counted(supply.oxide) { continue }
-    molecular_weight = Integer.from_int(supply.oxide.molecular_weight.units)
-    moles = @common_multiple.mul_int(supply.percent.units).div_rounded(molecular_weight, :down)
-      else panic("a molecular weight is positive")
-    rates[supply.material] = rates[supply.material].add(moles)
-  }
-
-  Linear { rates }
 }
 
 // Returns each oxide that the materials supply, in the catalog's order.
 pub fn Blend.formula(self, weights: [Weight]) -> List<Term> fails Problem {
   require weights.size == @materials.size
+  claim if @chemistry.moles(:fluxes, weights) > 0 {
+    succeeds and is_formula(result, @chemistry, weights)
+  } else {
+    fails :no_flux
+  }
 
-  flux_moles = @moles(oxide => oxide.is_flux).at(weights)
+  flux_moles = @moles(:fluxes).at(weights)
   if flux_moles.sign() <= 0 { fail :no_flux }
   @oxides.map(oxide => {
-    moles = @moles(other => other == oxide).at(weights)
+    moles = @moles(:only(oxide)).at(weights)
     Term { oxide, proportion: Proportion { moles, flux_moles } }
   })
+}
+
+pub spec fn is_formula(terms: [Term], chemistry: Chemistry, weights: [Weight]) -> Bool {
+  require weights.size == chemistry.materials.size
+
+  terms.map(term => term.oxide) == chemistry.oxides()
+    and every term in terms { term.proportion.is_of(chemistry, :only(term.oxide), weights) }
+}
+
+// Whether this is the moles of a group's oxides for each mole of flux.
+pub spec fn Proportion.is_of(self, chemistry: Chemistry, group: Group, weights: [Weight]) -> Bool {
+  require weights.size == chemistry.materials.size
+
+  @moles.value() == chemistry.moles(group, weights)
+    and @flux_moles.value() == chemistry.moles(:fluxes, weights)
 }

@@ -56,12 +56,14 @@ pub fn Judge.new(catalog: Catalog, blend: Blend, limits: [Limit]) -> Judge fails
   // Anything would pass no limits at all, and a misspelled oxide would be under any maximum.
   if limits.is_empty() { fail :no_limits }
   rules = limits.map(limit => {
-    oxides =
-      limit.oxides.map(name => catalog.oxide(name) else fail Problem.no_molecular_weight(name))
-    Rule { limit, moles: blend.moles(oxide => oxides.has(oxide)) }
+    if limit.oxides.first_where(name => catalog.oxide(name) is none) is some(unknown) {
+      fail Problem.no_molecular_weight(unknown)
+    }
+
+    Rule { limit, moles: blend.moles(:named(limit.oxides)) }
   })
 
-  Judge { flux_moles: blend.moles(oxide => oxide.is_flux), rules }
+  Judge { flux_moles: blend.moles(:fluxes), rules }
 }
 
 pub fn Judge.ingredient_count(self) -> Size { @flux_moles.rates.size }

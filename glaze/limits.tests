@@ -1,4 +1,5 @@
-import ./samples { cone_10, judge_for, leach }
+import ./catalog { Oxide }
+import ./samples { cone_10, judge_for, leach, sample_catalog }
 
 fn standings(materials: [Text], weights: [Weight], limits: [Limit]) -> List<Standing> {
   judge_for(materials, limits).verdict(weights).findings.map(finding => finding.standing)
@@ -21,6 +22,18 @@ test "a glaze right on a limit passes, and a millionth more or less doesn't" {
 test "an oxide that no material supplies counts as zero" {
   limits = [Limit { oxides: ["MgO"], min: 0.1 }, Limit { oxides: ["MgO"], max: 0 }]
   expect standings(leach, [40, 30, 20, 10], limits) == [:low, :ok]
+}
+
+test "a limit counts each of its oxides once, whatever their case" {
+  limits = [Limit { oxides: ["sio2", "SIO2"], min: 2, max: 2 }]
+  expect standings(["Whiting", "Silica"], [100, 120.16], limits) == [:ok]
+}
+
+test "a limit still counts its oxide if the blend came from an older catalog" {
+  blend = Blend(sample_catalog(), ["Whiting", "Silica"])
+  var revised = Catalog()
+  revised.add_oxide(Oxide { name: "SiO2", molecular_weight: 60.0843, is_flux: false })
+  expect not Judge(revised, blend, [Limit { oxides: ["SiO2"], max: 5 }]).passes([1, 99])
 }
 
 test "the fluxes add up to exactly one" (weights: [Weight; 4]) {
