@@ -2,7 +2,8 @@
 pub module
 
 import ./catalog { Catalog, Number, Weight }
-import ./formula { Blend, Problem, Proportion }
+import ./chemistry { Chemistry }
+import ./formula { Blend, Problem, Proportion, measures }
 import ./linear { Condition, Linear, all_hold, difference, is_scaled, value_scales }
 
 // Moles for each mole of flux.
@@ -32,6 +33,27 @@ pub spec fn standing_of(limit: Limit, moles: Int, flux_moles: Int) -> Standing {
   :ok
 }
 
+// Where a mixture of some materials stands, by the moles of the limit's own oxides.
+pub spec fn Limit.standing_in(self, chemistry: Chemistry, weights: [Weight]) -> Standing {
+  require weights.size == chemistry.materials.size
+
+  standing_of(self, chemistry.moles(:named(@oxides), weights), chemistry.moles(:fluxes, weights))
+}
+
+// What it means to pass: there's a weight for each material and some flux, and no limit is broken.
+pub spec fn meets(limits: [Limit], chemistry: Chemistry, weights: [Weight]) -> Bool {
+  weights.size == chemistry.materials.size
+    and chemistry.moles(:fluxes, weights) > 0
+    and every limit in limits { limit.standing_in(chemistry, weights) == :ok }
+}
+
+// Whether there's a limit, and every oxide that a limit names has a molecular weight.
+pub spec fn are_usable(limits: [Limit], catalog: Catalog) -> Bool {
+  limits.size > 0 and every limit in limits {
+    every name in limit.oxides { catalog.oxide(name) is not none }
+  }
+}
+
 fn Limit.standing(self, proportion: Proportion) -> Standing {
   claim result == standing_of(self, proportion.moles.value(), proportion.flux_moles.value())
 
@@ -51,7 +73,9 @@ pub data Rule { limit: Limit, moles: Linear }
 pub type Judge { pub readonly flux_moles: Linear, pub readonly rules: List<Rule> }
 
 pub fn Judge.new(catalog: Catalog, blend: Blend, limits: [Limit]) -> Judge fails Problem {
+  claim succeeds == are_usable(limits, catalog)
   claim if succeeds { result.rules.map(rule => rule.limit) == limits }
+  claim if succeeds { result.follows(blend.chemistry) }
 
   // Anything would pass no limits at all, and a misspelled oxide would be under any maximum.
   if limits.is_empty() { fail :no_limits }
@@ -66,15 +90,34 @@ pub fn Judge.new(catalog: Catalog, blend: Blend, limits: [Limit]) -> Judge fails
   Judge { flux_moles: blend.moles(:fluxes), rules }
 }
 
+// Whether its flux is the moles of the fluxes, and each rule's moles are those of its own oxides.
+pub spec fn Judge.follows(self, chemistry: Chemistry) -> Bool {
+  measures(@flux_moles, chemistry, :fluxes)
+    and every rule in @rules { measures(rule.moles, chemistry, :named(rule.limit.oxides)) }
+}
+
 pub fn Judge.ingredient_count(self) -> Size { @flux_moles.rates.size }
 
 pub spec fn Judge.standing(self, rule: Rule, weights: [Weight]) -> Standing {
   standing_of(rule.limit, rule.moles.value(weights), @flux_moles.value(weights))
 }
 
-// What it means to pass: there's some flux, and no limit is broken.
+// Whether there's some flux and no limit is broken, by the judge's own count of the moles.
 pub spec fn Judge.allows(self, weights: [Weight]) -> Bool {
   @flux_moles.value(weights) > 0 and every rule in @rules { @standing(rule, weights) == :ok }
+}
+
+pub proof fn allows_what_meets(judge: Judge, limits: [Limit], chemistry: Chemistry) {
+  require judge.follows(chemistry), judge.rules.map(rule => rule.limit) == limits
+  claim every weights: List<Weight> {
+    if weights.size == chemistry.materials.size {
+      judge.allows(weights) == meets(limits, chemistry, weights)
+    }
+  } by {
+    prove every at, rule in judge.rules {
+      judge.standing(rule, weights) == limits[at].standing_in(chemistry, weights)
+    }
+  }
 }
 
 pub fn Judge.verdict(self, weights: [Weight]) -> Verdict fails Problem {
@@ -83,6 +126,8 @@ pub fn Judge.verdict(self, weights: [Weight]) -> Verdict fails Problem {
   claim if succeeds {
     result.findings.size == @rules.size and every i, rule in @rules {
       result.findings[i].limit == rule.limit
+        and result.findings[i].proportion.moles.value() == rule.moles.value(weights)
+        and result.findings[i].proportion.flux_moles.value() == @flux_moles.value(weights)
         and result.findings[i].standing == @standing(rule, weights)
     }
   }
