@@ -16,11 +16,15 @@ pub fn is_whole_steps(size: Weight, step: Weight) -> Bool {
 
 internal fn Batch.step_count(self) -> Int { @size.units / @step.units }
 
-// What every suggestion has to be: the whole batch, in whole steps, and within the limits.
-pub spec fn Batch.is_sound(self, judge: Judge, weights: [Weight]) -> Bool {
+// Whether the weights add up to the whole batch, in whole steps.
+pub spec fn Batch.is_made_of(self, weights: [Weight]) -> Bool {
   weights.sum(weight => weight.units) == @size.units
     and every weight in weights { weight.units % @step.units == 0 }
-    and judge.allows(weights)
+}
+
+// What every suggestion has to be: the whole batch, of just these materials, and within the limits.
+pub spec fn Batch.is_sound(self, judge: Judge, weights: [Weight]) -> Bool {
+  @is_made_of(weights) and weights.size == judge.ingredient_count() and judge.allows(weights)
 }
 
 // Turns each ingredient's number of steps into its weight, or returns none if those weights don't

@@ -4,9 +4,10 @@ pub module
 
 import ./batch { Batch, Closest, adjust_one, closest }
 import ./catalog { Catalog, Weight }
-import ./formula { Blend, Problem, Term }
+import ./chemistry { Chemistry }
+import ./formula { Blend, Problem, Term, is_formula }
 import ./leeway { Range, includes, permissible_range }
-import ./limits { Judge, Limit, Verdict }
+import ./limits { Judge, Limit, Verdict, allows_what_meets, are_usable, meets }
 
 pub data Ingredient { material: Text, weight: Weight }
 pub data Recipe { name: Text, ingredients: List<Ingredient> }
@@ -29,21 +30,47 @@ pub data Assessment {
 
 pub fn assess(catalog: Catalog, recipe: Recipe, limits: [Limit], batch: Batch) -> Assessment
     fails Problem {
+  spec chemistry = Chemistry { catalog, materials: recipe.materials() }
+  spec given = recipe.weights()
+
   claim if recipe.ingredients.any(ingredient => catalog.analysis(ingredient.material) is none) {
     fails :no_analysis(_)
   }
 
+  // A recipe is refused only for one of these reasons.
+  claim succeeds
+    == (chemistry.is_analyzed()
+      and chemistry.has_molecular_weights()
+      and are_usable(limits, catalog)
+      and chemistry.moles(:fluxes, given) > 0)
+
+  claim if succeeds { is_formula(result.formula, chemistry, given) }
+  claim if succeeds { result.verdict.is_right(limits, chemistry, given) }
+  claim if succeeds { result.verdict.passes() == meets(limits, chemistry, given) }
+
+  // A range holds every weight that passes, and no other.
   claim if succeeds {
-    is_right(
-      result,
-      Judge(catalog, Blend(catalog, recipe.materials()), limits),
-      recipe.weights(),
-      batch,
-    )
+    result.ranges.size == given.size and every at, range in result.ranges {
+      every weight: Weight {
+        includes(range, weight) == meets(limits, chemistry, given.with_item_at(at, weight))
+      }
+    }
+  }
+
+  // A suggestion adds up to the batch, and passes as it will be weighed.
+  claim if succeeds and result.closest is :found(found) {
+    batch.is_made_of(found) and meets(limits, chemistry, found)
+  }
+
+  claim if succeeds {
+    every change in result.adjustments {
+      batch.is_made_of(change.weights) and meets(limits, chemistry, change.weights)
+    }
   }
 
   blend = Blend(catalog, recipe.materials())
   judge = Judge(catalog, blend, limits)
+  proof allows_what_meets(judge, limits, chemistry)
   weights = recipe.weights()
   formula = blend.formula(weights)
   verdict = judge.verdict(weights)
@@ -60,25 +87,6 @@ pub fn assess(catalog: Catalog, recipe: Recipe, limits: [Limit], batch: Batch) -
       find_adjustments(judge, weights, ranges, batch)
     },
   }
-}
-
-pub spec fn is_right(
-  assessment: Assessment,
-  judge: Judge,
-  weights: [Weight],
-  batch: Batch,
-) -> Bool {
-  ranges_are_exact = assessment.ranges.size == weights.size
-    and every at, range in assessment.ranges {
-      every weight: Weight {
-        includes(range, weight) == judge.allows(weights.with_item_at(at, weight))
-      }
-    }
-
-  assessment.verdict.passes() == judge.allows(weights)
-    and ranges_are_exact
-    and (if assessment.closest is :found(found) { batch.is_sound(judge, found) } else { true })
-    and every adjustment in assessment.adjustments { batch.is_sound(judge, adjustment.weights) }
 }
 
 fn find_adjustments(

@@ -47,6 +47,22 @@ pub spec fn meets(limits: [Limit], chemistry: Chemistry, weights: [Weight]) -> B
     and every limit in limits { limit.standing_in(chemistry, weights) == :ok }
 }
 
+// Whether each limit has its finding, with the true proportion and the true standing.
+pub spec fn Verdict.is_right(
+  self,
+  limits: [Limit],
+  chemistry: Chemistry,
+  weights: [Weight],
+) -> Bool {
+  require weights.size == chemistry.materials.size
+
+  @findings.size == limits.size and every at, finding in @findings {
+    finding.limit == limits[at]
+      and finding.proportion.is_of(chemistry, :named(limits[at].oxides), weights)
+      and finding.standing == limits[at].standing_in(chemistry, weights)
+  }
+}
+
 // Whether there's a limit, and every oxide that a limit names has a molecular weight.
 pub spec fn are_usable(limits: [Limit], catalog: Catalog) -> Bool {
   limits.size > 0 and every limit in limits {
@@ -151,6 +167,7 @@ pub fn Judge.verdict(self, weights: [Weight]) -> Verdict fails Problem {
 
 // Weights that supply no flux get no verdict, so they don't pass.
 pub fn Judge.passes(self, weights: [Weight]) -> Bool {
+  require weights.size == @ingredient_count()
   claim result == @allows(weights)
 
   verdict = @verdict(weights) catch _ { return false }
