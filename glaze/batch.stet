@@ -14,7 +14,11 @@ pub fn is_whole_steps(size: Weight, step: Weight) -> Bool {
   size > 0 and step > 0 and size.units % step.units == 0
 }
 
-internal fn Batch.step_count(self) -> Int { @size.units / @step.units }
+internal fn Batch.step_count(self) -> Int {
+  claim result > 0 and result * @step.units == @size.units
+
+  @size.units / @step.units
+}
 
 // Whether the weights add up to the whole batch, in whole steps.
 pub spec fn Batch.is_made_of(self, weights: [Weight]) -> Bool {
@@ -32,9 +36,22 @@ pub spec fn Batch.is_sound(self, judge: Judge, weights: [Weight]) -> Bool {
 internal fn Batch.weigh(self, judge: Judge, steps: [Int]) -> List<Weight>? {
   proved require steps.sum() == @step_count()
   claim if result is some(weights) { @is_sound(judge, weights) }
+  claim if result is some(weights) {
+    weights.size == steps.size
+      and every at, count in steps { weights[at].units == count * @step.units }
+  }
 
   weighed = steps.map(count => Weight.units(count * @step.units))
   if judge.passes(weighed) { weighed } else { none }
+}
+
+// This is positive if the ingredient is a larger share of `after` than of `before`, and negative if
+// it's a smaller one.
+pub spec fn gain_in_share(before: [Weight], after: [Weight], ingredient: Int) -> Int {
+  require 0 <= ingredient < before.size, after.size == before.size
+
+  after[ingredient].units * before.sum(weight => weight.units)
+    - before[ingredient].units * after.sum(weight => weight.units)
 }
 
 // Rounding the other ingredients can break a limit that they only just meet. A few more steps
@@ -50,7 +67,16 @@ pub fn adjust_one(
   batch: Batch,
 ) -> List<Weight>? {
   require ingredient < weights.size
-  claim if result is some(adjusted) { batch.is_sound(judge, adjusted) }
+  claim if result is some(adjusted) {
+    batch.is_sound(judge, adjusted) and adjusted.size == weights.size
+  }
+
+  claim if result is some(adjusted)
+      and permissible_range(judge, weights, ingredient) is some(ends) {
+    gain = gain_in_share(weights, adjusted, ingredient)
+    (weights[ingredient] >= ends.least or gain > 0)
+      and (weights[ingredient] <= ends.most or gain < 0)
+  }
 
   range = try permissible_range(judge, weights, ingredient)
   var others = weights.map(weight => weight.units)
@@ -58,12 +84,22 @@ pub fn adjust_one(
   others_total = others.sum(units => i128(units))
   if others_total == 0 { return none }  // Changing the only ingredient just scales the batch.
 
+  prove others_total + weights[ingredient].units == weights.sum(weight => weight.units)
   (fewest, most) = batch.steps_within(range, others_total)
   needs_more = weights[ingredient] < range.least
   for extra in 0..=min(most - fewest, max_roundings) {
     count = if needs_more { fewest + extra } else { most - extra }
     var steps = split_by_weights(batch.step_count() - count, others)
       else panic("another ingredient weighs something")
+    prove steps[ingredient] == 0
+    proof share_moves(
+      batch.step_count(),
+      batch.step.units,
+      count,
+      others_total,
+      weights[ingredient].units,
+      range,
+    )
     steps[ingredient] += count
     if batch.weigh(judge, steps) is some(adjusted) { return adjusted }
   }
@@ -73,10 +109,30 @@ pub fn adjust_one(
 
 // The fewest and the most steps that give an ingredient a share of the batch that's in its range.
 fn Batch.steps_within(self, range: Range, others_total: i128) -> (Int, Int) {
+  proved require others_total > 0
+  claim result.0 * (others_total + range.least.units) >= @step_count() * range.least.units
+  claim result.1 * (others_total + range.most.units) <= @step_count() * range.most.units
+
   least_total = others_total + range.least.units
   fewest = (i128(@step_count()) * range.least.units + least_total - 1) / least_total
   most = i128(@step_count()) * range.most.units / (others_total + range.most.units)
   (Int(fewest), Int(most))
+}
+
+// If `count` of a batch's steps are in the range, they're a larger share than any weight below it,
+// and a smaller share than any above it.
+proof fn share_moves(all: Int, step: Int, count: Int, others: Int, weight: Int, range: Range) {
+  require all > 0, step > 0, others > 0
+  require count * (others + range.least.units) >= all * range.least.units
+  require count * (others + range.most.units) <= all * range.most.units
+  claim if weight < range.least.units { count * step * (others + weight) > weight * (all * step) }
+  claim if weight > range.most.units { count * step * (others + weight) < weight * (all * step) }
+
+  prove count < all
+
+  scaling_keeps_order(weight, range.least.units, all - count)
+  scaling_keeps_order(weight, range.most.units, all - count)
+  scaling_keeps_order(count * (others + weight), weight * all, step)
 }
 
 pub type Closest =

@@ -2,7 +2,7 @@
 // beside this one offer each part of it. Nothing here can tell whether a glaze is food safe.
 pub module
 
-import ./batch { Batch, Closest, adjust_one, closest }
+import ./batch { Batch, Closest, adjust_one, closest, gain_in_share }
 import ./catalog { Catalog, Weight }
 import ./chemistry { Chemistry }
 import ./formula { Blend, Problem, Term, is_formula }
@@ -18,6 +18,14 @@ pub fn Recipe.weights(self) -> List<Weight> { @ingredients.map(ingredient => ing
 // A batch that mends the recipe with more or less of the ingredient at this position.
 pub data Adjustment { ingredient: Size, direction: Direction, weights: List<Weight> }
 pub type Direction = more | less
+
+// Whether "more" is a larger share of the batch than the recipe had, and "less" a smaller one.
+pub spec fn Adjustment.moves_as_said(self, recipe_weights: [Weight]) -> Bool {
+  @ingredient < recipe_weights.size and @weights.size == recipe_weights.size and match @direction {
+    :more => gain_in_share(recipe_weights, @weights, @ingredient) > 0
+    :less => gain_in_share(recipe_weights, @weights, @ingredient) < 0
+  }
+}
 
 // Ranges and weights are in the order of the recipe's ingredients.
 pub data Assessment {
@@ -68,6 +76,10 @@ pub fn assess(catalog: Catalog, recipe: Recipe, limits: [Limit], batch: Batch) -
     }
   }
 
+  claim if succeeds {
+    every change in result.adjustments { change.moves_as_said(given) }
+  }
+
   blend = Blend(catalog, recipe.materials())
   judge = Judge(catalog, blend, limits)
   proof allows_what_meets(judge, limits, chemistry)
@@ -75,6 +87,7 @@ pub fn assess(catalog: Catalog, recipe: Recipe, limits: [Limit], batch: Batch) -
   formula = blend.formula(weights)
   verdict = judge.verdict(weights)
   ranges = List.filled_by(weights.size, at => permissible_range(judge, weights, at))
+  prove every at in 0..weights.size { weights.with_item_at(at, weights[at]) == weights }
   Assessment {
     formula,
     verdict,
@@ -95,7 +108,13 @@ fn find_adjustments(
   ranges: [Range?],
   batch: Batch,
 ) -> List<Adjustment> {
+  proved require ranges.size == weights.size
+  proved require every at, range in ranges {
+    range == permissible_range(judge, weights, at) and not includes(range, weights[at])
+  }
+
   claim every adjustment in result { batch.is_sound(judge, adjustment.weights) }
+  claim every adjustment in result { adjustment.moves_as_said(weights) }
 
   var adjustments = List<Adjustment>()
   for ingredient, permitted in ranges {
