@@ -6,6 +6,7 @@ import ./catalog { Weight }
 import ./leeway { Range, permissible_range }
 import ./limits { Judge }
 import ./search
+import ./simplex { Stalled }
 
 // `step` is the smallest weight that the scale shows.
 pub data Batch { size: Weight, step: Weight } where is_whole_steps(size, step)
@@ -139,7 +140,7 @@ pub type Closest =
   | found(weights: List<Weight>)
   | no_mixture  // These materials can't meet the limits in any proportions.
   | too_coarse  // Some mixture passes, but none that's in this batch's steps.
-  | gave_up     // Some mixture passes, but the search ran out of tries before it found a batch.
+  | gave_up     // The search ran out of tries before it found a batch or ruled them all out.
 
 pub const default_max_tries = 2_000
 
@@ -159,8 +160,14 @@ pub fn closest(
   if batch.weigh(judge, start) is some(rounded) { return :found(rounded) }
 
   conditions = judge.conditions()
-  if not search.is_possible(conditions, weights.size) { return :no_mixture }
-  match search.nearest(conditions, start, max_tries) {
+  outcome = {
+    if not search.is_possible(conditions, weights.size) { return :no_mixture }
+    search.nearest(conditions, start, max_tries)
+  } catch Stalled(_) {
+    return :gave_up
+  }
+
+  match outcome {
     :found(steps) => {
       if steps.sum() != batch.step_count() { panic("the search changed the batch's size") }
       :found(batch.weigh(judge, steps) else panic("the search broke a limit"))

@@ -41,6 +41,7 @@ pub fn assess(catalog: Catalog, recipe: Recipe, limits: [Limit], batch: Batch) -
   spec chemistry = Chemistry { catalog, materials: recipe.materials() }
   spec given = recipe.weights()
 
+  claim terminates
   claim if recipe.ingredients.any(ingredient => catalog.analysis(ingredient.material) is none) {
     fails :no_analysis(_)
   }

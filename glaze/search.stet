@@ -23,7 +23,7 @@ pub fn nearest(conditions: [Condition], start: [Int], max_tries: Size) -> Outcom
   limits = conditions.map(in_lowest_terms)
   var program = program_for(limits, start, region)
   var pending: List<Region> = [region]
-  var best = round_with_margins(copy program, limits, start)
+  var best = round_with_margins(copy program, limits, start, max_tries)
   for _ in 0..max_tries {
     next = pending.pop() else break
     change_region(edit program, region, next)
@@ -51,16 +51,23 @@ pub fn nearest(conditions: [Condition], start: [Int], max_tries: Size) -> Outcom
 // Finds a first answer by rounding the best solution, and aiming further inside each limit that the
 // rounding broke. Without one, branching can trade two similar materials a step at a time until the
 // tries run out. A margin more than doubles each time, so it soon outgrows any rounding error.
-fn round_with_margins(take program: Program, limits: [Constraint], start: [Int]) -> List<Int>? {
+fn round_with_margins(
+  take program: Program,
+  limits: [Constraint],
+  start: [Int],
+  max_tries: Size,
+) -> List<Int>? {
   first_limit = program.constraint_count() - limits.size
   var margins = List.filled(limits.size, Integer.from_int(0))
-  loop {
+  for _ in 0..max_tries {
     steps = rounded(shares_of(try program.solve(), start), start.sum())
     broken = limits.find_where(limit => slack(limit, steps).sign() < 0) else return steps
     extra = margins[broken].sub(slack(limits[broken], steps))
     margins[broken] = margins[broken].add(extra)
     program.loosen(first_limit + broken, extra.neg())
   }
+
+  none
 }
 
 // Rounds down, and gives the steps that are left over to the shares that lost the most.

@@ -46,10 +46,22 @@ pub fn Program.loosen(edit self, constraint: Int, amount: Integer) {
   }
 }
 
+pub data Stalled {}
+
+// A solution takes a pivot or two for each constraint, so only a cycle would come near this.
+const pivots_per_constraint = 1_000
+
 // Returns none if the constraints can't all be met. Each choice goes to the lowest-numbered
 // variable (Bland's rule), which keeps the loop from cycling.
-pub fn Program.solve(edit self) -> Solution? {
-  while @broken_row() is some(row) { @pivot(row, try @cheapest_column(row)) }
+pub fn Program.solve(edit self) -> Solution? fails Stalled {
+  var pivots_left = pivots_per_constraint * @basic.size
+  while @broken_row() is some(row) {
+    decreases pivots_left
+
+    if pivots_left == 0 { fail Stalled {} }
+    pivots_left -= 1
+    @pivot(row, try @cheapest_column(row))
+  }
 
   width = @nonbasic.size
   var values = List.filled(width, Integer.from_int(0))
