@@ -3,6 +3,7 @@ pub module
 
 import decimal { split_by_weights }
 import ./catalog { Weight }
+import ./constraints { Constraint, Weighing, are_met, follows_from, in_lowest_terms }
 import ./leeway { Range, permissible_range }
 import ./limits { Judge }
 import ./search
@@ -154,15 +155,31 @@ pub fn closest(
 ) -> Closest {
   require weights.any(weight => weight > 0)
   claim if result is :found(found) { batch.is_sound(judge, found) }
+  claim if result is :no_mixture {
+    every mixture: List<Weight> { mixture.size != weights.size or not judge.allows(mixture) }
+  }
 
   start = split_by_weights(batch.step_count(), weights.map(weight => weight.units))
     else panic("an ingredient weighs something")
   if batch.weigh(judge, start) is some(rounded) { return :found(rounded) }
 
-  conditions = judge.conditions()
+  on_steps = constraints_of(judge)
   outcome = {
-    if not search.is_possible(conditions, weights.size) { return :no_mixture }
-    search.nearest(conditions, start, max_tries)
+    if not search.is_possible(on_steps, weights.size) {
+      prove every mixture: List<Weight> {
+        mixture.size != weights.size or not judge.allows(mixture)
+      } by {
+        prove Weighing {
+          weights: mixture,
+          steps: mixture.map(weight => weight.units),
+          step: 1,
+        }.is_exact()
+      }
+
+      return :no_mixture
+    }
+
+    search.nearest(on_steps, start, max_tries)
   } catch Stalled(_) {
     return :gave_up
   }
@@ -175,4 +192,16 @@ pub fn closest(
     :ruled_out => :too_coarse
     :gave_up => :gave_up
   }
+}
+
+// Restates the limits for the search, which counts in steps.
+fn constraints_of(judge: Judge) -> List<Constraint> {
+  claim every weighing: Weighing {
+    if weighing.is_exact() and judge.allows(weighing.weights) { are_met(result, weighing.steps) }
+  }
+
+  conditions = judge.conditions()
+  reduced = conditions.map(in_lowest_terms)
+  prove every at, constraint in reduced { follows_from(constraint, conditions[at]) }
+  reduced
 }

@@ -81,6 +81,11 @@ pub fn assess(catalog: Catalog, recipe: Recipe, limits: [Limit], batch: Batch) -
     every change in result.adjustments { change.moves_as_said(given) }
   }
 
+  // The potter is only told to stop looking when there's nothing to find.
+  claim if succeeds and result.closest is :no_mixture {
+    every mixture: List<Weight> { not meets(limits, chemistry, mixture) }
+  }
+
   blend = Blend(catalog, recipe.materials())
   judge = Judge(catalog, blend, limits)
   proof allows_what_meets(judge, limits, chemistry)

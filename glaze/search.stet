@@ -1,26 +1,36 @@
 // Looks for whole numbers of steps that meet some conditions, by branch and bound. It only
 // proposes weights, and the batch module judges them before anyone sees them.
-import big { Integer, Nat }
-import ./linear { Condition, floor_quotient }
-import ./simplex { Constraint, Program, Solution }
+import big { Integer }
+import ./constraints { Constraint, are_met, rules_out_all }
+import ./simplex { Program, Solution }
 
 pub type Outcome = found(steps: List<Int>) | ruled_out | gave_up
 
-// Whether any mixture meets the conditions, however finely it has to be weighed.
-pub fn is_possible(conditions: [Condition], ingredients: Size) -> Bool {
-  var program = Program(ingredients, conditions.map(in_lowest_terms))
-  program.solve() is not none
+// Whether any mixture meets the limits, however finely it has to be weighed.
+pub fn is_possible(limits: [Constraint], ingredients: Size) -> Bool {
+  claim every steps: List<Int> {
+    if succeeds
+        and steps.size == ingredients
+        and steps.all(count => count >= 0)
+        and are_met(limits, steps) {
+      result
+    }
+  }
+
+  var program = Program(ingredients, limits)
+  :impossible(multipliers) = program.solve() else return true
+  if not rules_out_all(limits, multipliers, ingredients) { panic("the solver's reason is wrong") }
+  false
 }
 
 // Moves as few steps as it can between ingredients. If it runs out of tries, it returns the best
 // that it has found.
-pub fn nearest(conditions: [Condition], start: [Int], max_tries: Size) -> Outcome {
+pub fn nearest(limits: [Constraint], start: [Int], max_tries: Size) -> Outcome {
   var region = Region {
     fewest: List.filled(start.size, 0),
     most: List.filled(start.size, start.sum()),
   }
 
-  limits = conditions.map(in_lowest_terms)
   var program = program_for(limits, start, region)
   var pending: List<Region> = [region]
   var best = round_with_margins(copy program, limits, start, max_tries)
@@ -29,7 +39,7 @@ pub fn nearest(conditions: [Condition], start: [Int], max_tries: Size) -> Outcom
     change_region(edit program, region, next)
     region = next
 
-    solution = program.solve() else continue
+    :solved(solution) = program.solve() else continue
     if best is some(steps) and not may_beat(solution, steps_moved(start, steps)) { continue }
     shares = shares_of(solution, start)
     if shares.find_where(share => not share.rest.is_zero()) is some(at) {
@@ -60,7 +70,8 @@ fn round_with_margins(
   first_limit = program.constraint_count() - limits.size
   var margins = List.filled(limits.size, Integer.from_int(0))
   for _ in 0..max_tries {
-    steps = rounded(shares_of(try program.solve(), start), start.sum())
+    :solved(solution) = program.solve() else break
+    steps = rounded(shares_of(solution, start), start.sum())
     broken = limits.find_where(limit => slack(limit, steps).sign() < 0) else return steps
     extra = margins[broken].sub(slack(limits[broken], steps))
     margins[broken] = margins[broken].add(extra)
@@ -127,17 +138,6 @@ fn between(rates: [Int], least: Int, most: Int) -> List<Constraint> {
       constant: Integer.from_int(most),
     },
   ]
-}
-
-// Dividing out the rates' common factor keeps the solver's numbers short.
-fn in_lowest_terms(condition: Condition) -> Constraint {
-  var common = Nat.zero()
-  for rate in condition.amount.rates { common = common.gcd(rate.magnitude) }
-  divisor = if common.is_zero() { Integer.from_int(1) } else { common.to_integer() }
-  Constraint {
-    rates: condition.amount.rates.map(rate => floor_quotient(rate, divisor)),
-    constant: floor_quotient(Integer.from_int(-condition.least), divisor),
-  }
 }
 
 // Restates a constraint on the steps as one on what's added to `start` and taken from it.

@@ -1,9 +1,7 @@
 // Linear programming by the dual simplex method. Every entry is a whole number over one shared
 // denominator (integer pivoting), so there are no tolerances, and "no solution" is exact.
 import big { Integer }
-
-// That constant + the sum of rates[i] * x[i] isn't negative.
-pub data Constraint { rates: List<Integer>, constant: Integer }
+import ./constraints { Constraint }
 
 // The values and the cost are numerators.
 pub data Solution { values: List<Integer>, cost: Integer, denominator: Integer }
@@ -46,21 +44,25 @@ pub fn Program.loosen(edit self, constraint: Int, amount: Integer) {
   }
 }
 
+// If the constraints can't all be met, there's a multiplier for each, and none is negative. Those
+// multiples add up to a constraint with no positive rate and a negative constant (Farkas's lemma).
+pub type Answer = solved(Solution) | impossible(multipliers: List<Integer>)
+
 pub data Stalled {}
 
 // A solution takes a pivot or two for each constraint, so only a cycle would come near this.
 const pivots_per_constraint = 1_000
 
-// Returns none if the constraints can't all be met. Each choice goes to the lowest-numbered
-// variable (Bland's rule), which keeps the loop from cycling.
-pub fn Program.solve(edit self) -> Solution? fails Stalled {
+// Each choice goes to the lowest-numbered variable (Bland's rule), so the loop doesn't cycle.
+pub fn Program.solve(edit self) -> Answer fails Stalled {
   var pivots_left = pivots_per_constraint * @basic.size
   while @broken_row() is some(row) {
     decreases pivots_left
 
     if pivots_left == 0 { fail Stalled {} }
     pivots_left -= 1
-    @pivot(row, try @cheapest_column(row))
+    column = @cheapest_column(row) else return :impossible(@multipliers(row))
+    @pivot(row, column)
   }
 
   width = @nonbasic.size
@@ -69,7 +71,19 @@ pub fn Program.solve(edit self) -> Solution? fails Stalled {
     if variable < width { values[variable] = @rows[row][width] }
   }
 
-  Solution { values, cost: @rows[@basic.size][width], denominator: @denominator }
+  :solved(Solution { values, cost: @rows[@basic.size][width], denominator: @denominator })
+}
+
+// How much of each constraint went into a row.
+fn Program.multipliers(self, row: Int) -> List<Integer> {
+  width = @nonbasic.size
+  var multipliers = List.filled(@basic.size, Integer.from_int(0))
+  if @basic[row] >= width { multipliers[@basic[row] - width] = @denominator }
+  for column, variable in @nonbasic {
+    if variable >= width { multipliers[variable - width] = @rows[row][column].neg() }
+  }
+
+  multipliers
 }
 
 fn Program.broken_row(self) -> Int? {

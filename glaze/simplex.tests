@@ -1,13 +1,17 @@
+import ./constraints { rules_out_all }
+
 type Small = Int where -6 <= it <= 6
 
 // That a * x + b * y + c isn't negative.
 data Line { a: Small, b: Small, c: Small }
 
-fn program_of(lines: [Line]) -> Program {
-  Program(2, lines.map(line => Constraint {
+fn program_of(lines: [Line]) -> Program { Program(2, constraints_of(lines)) }
+
+fn constraints_of(lines: [Line]) -> List<Constraint> {
+  lines.map(line => Constraint {
     rates: [Integer.from_int(line.a), Integer.from_int(line.b)],
     constant: Integer.from_int(line.c),
-  }))
+  })
 }
 
 // The point (x / d, y / d).
@@ -18,7 +22,7 @@ fn meets(point: Point, lines: [Line]) -> Bool {
 }
 
 // The model tries each corner where two lines cross.
-fn expect_best(solution: Solution?, given: [Line]) {
+fn expect_best(answer: Answer, given: [Line]) {
   lines = given + [Line { a: 1, b: 0, c: 0 }, Line { a: 0, b: 1, c: 0 }]
   var corners = List<Point>()
   for p in lines {
@@ -33,8 +37,12 @@ fn expect_best(solution: Solution?, given: [Line]) {
     }
   }
 
-  expect (solution is none) == corners.is_empty()
-  found = solution else return
+  expect (answer is :impossible(_)) == corners.is_empty()
+  if answer is :impossible(multipliers) {
+    expect rules_out_all(constraints_of(given), multipliers, 2)
+  }
+
+  :solved(found) = answer else return
   best = Point { x: small(found.values[0]), y: small(found.values[1]), d: small(found.denominator) }
   expect best.d > 0 and meets(best, lines) and small(found.cost) == best.x + best.y
   expect corners.all(corner => (best.x + best.y) * corner.d <= (corner.x + corner.y) * best.d)

@@ -1,0 +1,196 @@
+// Linear constraints on whole numbers, and the proved checks that say when nothing can meet them.
+// The solver only proposes the multipliers, so a slip in it can't rule out a glaze that passes.
+import big { Integer, Nat }
+import ./catalog { Weight }
+import ./linear { Condition, floor_quotient }
+
+// That constant + the sum of rates[i] * x[i] isn't negative.
+pub data Constraint { rates: List<Integer>, constant: Integer }
+
+pub spec fn Constraint.rate(self, at: Int) -> Int {
+  if 0 <= at < @rates.size { @rates[at].value() } else { 0 }
+}
+
+pub spec fn Constraint.room(self, steps: [Int]) -> Int {
+  @constant.value() + range_list(0, steps.size).sum(i => @rate(i) * steps[i])
+}
+
+pub spec fn are_met(constraints: [Constraint], steps: [Int]) -> Bool {
+  every constraint in constraints { constraint.room(steps) >= 0 }
+}
+
+// Some weights, and how many steps of the scale make each. A step is in a Weight's smallest units.
+pub data Weighing { weights: List<Weight>, steps: List<Int>, step: Int }
+
+pub spec fn Weighing.is_exact(self) -> Bool {
+  @step > 0
+    and @steps.size == @weights.size
+    and every i, count in @steps { count >= 0 and count * @step == @weights[i].units }
+}
+
+// Restates a condition on weights as a constraint on their steps, of whatever size. Dividing out
+// the rates' common factor keeps the solver's numbers short.
+pub fn in_lowest_terms(condition: Condition) -> Constraint {
+  claim result.rates.size == condition.amount.rates.size
+  claim follows_from(result, condition)
+
+  var common = Nat.zero()
+  for rate in condition.amount.rates { common = common.gcd(rate.magnitude) }
+  divisor = if common.is_zero() { Integer.from_int(1) } else { common.to_integer() }
+
+  // The rates divide exactly, but gcd isn't proved. Rounding up could only loosen the constraint.
+  reduced = Constraint {
+    rates: condition.amount.rates.map(rate => floor_quotient(rate.neg(), divisor).neg()),
+    constant: Integer.from_int(if condition.least > 0 { -1 } else { -condition.least }),
+  }
+
+  prove every i in 0..reduced.rates.size {
+    reduced.rate(i) * divisor.value() >= condition.amount.rate(i)
+  }
+
+  prove every weighing: Weighing {
+    if weighing.is_exact() and condition.holds(weighing.weights) {
+      reduced.room(weighing.steps) >= 0
+    }
+  } by {
+    reducing_loses_nothing(condition, reduced, divisor.value(), weighing)
+  }
+
+  reduced
+}
+
+// Whether any weights that meet the condition have steps that meet the constraint.
+pub spec fn follows_from(constraint: Constraint, condition: Condition) -> Bool {
+  every weighing: Weighing {
+    if weighing.is_exact() and condition.holds(weighing.weights) {
+      constraint.room(weighing.steps) >= 0
+    }
+  }
+}
+
+proof fn reducing_loses_nothing(
+  condition: Condition,
+  reduced: Constraint,
+  divisor: Int,
+  weighing: Weighing,
+) {
+  require divisor > 0, weighing.is_exact(), condition.holds(weighing.weights)
+  require every i in 0..weighing.steps.size {
+    reduced.rate(i) * divisor >= condition.amount.rate(i)
+  }
+
+  require reduced.constant.value() == if condition.least > 0 { -1 } else { -condition.least }
+  claim reduced.room(weighing.steps) >= 0
+
+  spec (weights, steps, step) = (weighing.weights, weighing.steps, weighing.step)
+  spec all = range_list(0, steps.size)
+  prove every i in 0..steps.size {
+    condition.amount.rate(i) * weights[i].units <= reduced.rate(i) * divisor * weights[i].units
+  } by {
+    mul_monotonic(condition.amount.rate(i), reduced.rate(i) * divisor, weights[i].units)
+  }
+
+  sum_le(
+    all,
+    i => condition.amount.rate(i) * weights[i].units,
+    i => reduced.rate(i) * divisor * weights[i].units,
+  )
+  sum_scaled(
+    all,
+    divisor * step,
+    i => reduced.rate(i) * steps[i],
+    i => reduced.rate(i) * divisor * weights[i].units,
+  )
+}
+
+// Adds up multiples of the constraints. Whatever meets them all meets their sum too.
+fn combine(constraints: [Constraint], multipliers: [Integer], width: Size) -> Constraint {
+  claim result.rates.size == width
+  claim every steps: List<Int> {
+    if steps.size == width and are_met(constraints, steps) { result.room(steps) >= 0 }
+  }
+
+  var total = Constraint {
+    rates: List.filled(width, Integer.from_int(0)),
+    constant: Integer.from_int(0),
+  }
+
+  for at, constraint in constraints {
+    invariant total.rates.size == width
+    invariant every steps: List<Int> {
+      if steps.size == width and are_met(constraints, steps) { total.room(steps) >= 0 }
+    }
+
+    if multipliers[at].sign() > 0 { total = total.plus(constraint, multipliers[at]) }
+  }
+
+  total
+}
+
+fn Constraint.plus(self, other: Constraint, times: Integer) -> Constraint {
+  claim result.rates.size == @rates.size
+  claim every steps: List<Int> {
+    if steps.size == @rates.size {
+      result.room(steps) == @room(steps) + other.room(steps) * times.value()
+    }
+  } by {
+    rates_add(result, self, other, times.value(), steps, steps.size)
+  }
+
+  Constraint {
+    rates: List.filled_by(@rates.size, i => @rates[i].add(other.rates[i].mul(times))),
+    constant: @constant.add(other.constant.mul(times)),
+  }
+}
+
+proof fn rates_add(
+  total: Constraint,
+  a: Constraint,
+  b: Constraint,
+  times: Int,
+  steps: [Int],
+  count: Int,
+) {
+  require 0 <= count <= steps.size
+  require every i in 0..count { total.rate(i) == a.rate(i) + b.rate(i) * times }
+  claim range_list(0, count).sum(i => total.rate(i) * steps[i])
+    == range_list(0, count).sum(i => a.rate(i) * steps[i])
+      + range_list(0, count).sum(i => b.rate(i) * steps[i]) * times
+
+  if count > 0 { rates_add(total, a, b, times, steps, count - 1) }
+}
+
+// Whether the multipliers show that no amounts of the ingredients meet the constraints.
+pub fn rules_out_all(constraints: [Constraint], multipliers: [Integer], ingredients: Size) -> Bool {
+  claim every steps: List<Int> {
+    if result and steps.size == ingredients and steps.all(count => count >= 0) {
+      not are_met(constraints, steps)
+    }
+  }
+
+  total = combine(constraints, multipliers, ingredients)
+  zero = Integer.from_int(0)
+  if total.constant.compare(zero) >= 0 { return false }
+  if total.rates.any(rate => rate.compare(zero) > 0) { return false }
+  prove total.constant.value() < 0
+  prove every rate in total.rates { rate.value() <= 0 }
+  prove every steps: List<Int> {
+    if every count in steps { count >= 0 } { total.room(steps) < 0 }
+  } by {
+    nothing_adds_room(total, steps)
+  }
+
+  true
+}
+
+proof fn nothing_adds_room(constraint: Constraint, steps: [Int]) {
+  require every rate in constraint.rates { rate.value() <= 0 }
+  require every count in steps { count >= 0 }
+  claim constraint.room(steps) <= constraint.constant.value()
+
+  prove every i in 0..steps.size { constraint.rate(i) * steps[i] <= 0 } by {
+    mul_monotonic(constraint.rate(i), 0, steps[i])
+  }
+
+  sum_le(range_list(0, steps.size), i => constraint.rate(i) * steps[i], _ => 0)
+}
