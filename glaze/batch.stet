@@ -159,6 +159,10 @@ pub fn closest(
     every mixture: List<Weight> { mixture.size != weights.size or not judge.allows(mixture) }
   }
 
+  claim if result is :too_coarse {
+    every other: List<Weight> { not batch.is_sound(judge, other) }
+  }
+
   start = split_by_weights(batch.step_count(), weights.map(weight => weight.units))
     else panic("an ingredient weighs something")
   if batch.weigh(judge, start) is some(rounded) { return :found(rounded) }
@@ -189,7 +193,16 @@ pub fn closest(
       if steps.sum() != batch.step_count() { panic("the search changed the batch's size") }
       :found(batch.weigh(judge, steps) else panic("the search broke a limit"))
     }
-    :ruled_out => :too_coarse
+    :ruled_out => {
+      prove every other: List<Weight> {
+        if batch.is_sound(judge, other) { false }
+      } by {
+        spec weighing = batch.weighing(other)
+        prove search.is_answer(weighing.steps, on_steps, start)
+      }
+
+      :too_coarse
+    }
     :gave_up => :gave_up
   }
 }
@@ -204,4 +217,18 @@ fn constraints_of(judge: Judge) -> List<Constraint> {
   reduced = conditions.map(in_lowest_terms)
   prove every at, constraint in reduced { follows_from(constraint, conditions[at]) }
   reduced
+}
+
+spec fn Batch.weighing(self, weights: List<Weight>) -> Weighing {
+  require @is_made_of(weights)
+  claim result.is_exact() and result.weights == weights and result.steps.sum() == @step_count()
+
+  steps = weights.map(weight => weight.units / @step.units)
+  proof sum_scaled(
+    weights,
+    @step.units,
+    weight => weight.units / @step.units,
+    weight => weight.units,
+  )
+  Weighing { weights, steps, step: @step.units }
 }

@@ -194,3 +194,47 @@ proof fn nothing_adds_room(constraint: Constraint, steps: [Int]) {
 
   sum_le(range_list(0, steps.size), i => constraint.rate(i) * steps[i], _ => 0)
 }
+
+// Bounds on each ingredient's steps.
+pub data Region { fewest: List<Int>, most: List<Int> }
+
+pub spec fn Region.holds(self, steps: [Int]) -> Bool {
+  @fewest.size == steps.size
+    and @most.size == steps.size
+    and every i, count in steps { @fewest[i] <= count <= @most[i] }
+}
+
+// Whether the multipliers show that no steps in the region meet the constraints.
+pub fn rules_out_region(constraints: [Constraint], multipliers: [Integer], region: Region) -> Bool {
+  claim every steps: List<Int> {
+    if result and region.holds(steps) { not are_met(constraints, steps) }
+  }
+
+  total = combine(constraints, multipliers, region.fewest.size)
+  total.most_room(region).compare(Integer.from_int(0)) < 0
+}
+
+fn Constraint.most_room(self, region: Region) -> Integer {
+  claim every steps: List<Int> {
+    if steps.size == @rates.size and region.holds(steps) { @room(steps) <= result.value() }
+  }
+
+  var room = @constant
+  for at, rate in @rates {
+    invariant every steps: List<Int> {
+      if steps.size == @rates.size and region.holds(steps) {
+        @constant.value() + range_list(0, at).sum(i => @rate(i) * steps[i]) <= room.value()
+      }
+    }
+
+    room = room.add(largest_product(rate, region.fewest[at], region.most[at]))
+  }
+
+  room
+}
+
+fn largest_product(rate: Integer, fewest: Int, most: Int) -> Integer {
+  claim every count in fewest..=most { rate.value() * count <= result.value() }
+
+  rate.mul_int(if rate.negative { fewest } else { most })
+}

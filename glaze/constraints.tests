@@ -22,3 +22,9 @@ test "only the right multipliers rule out x > y and y >= x" {
 test "a negative multiplier can't turn a constraint around" {
   expect not rules_out_all([at_least(-1, [1, 1])], integers([-1]), 2)
 }
+
+test "a region is ruled out only if its best corner falls short" {
+  region = Region { fewest: [1, 2], most: [4, 9] }
+  expect rules_out_region([at_least(3, [1, -1])], integers([1]), region)
+  expect not rules_out_region([at_least(2, [1, -1])], integers([each(-1, 0, 1, 5)]), region)
+}

@@ -86,6 +86,12 @@ pub fn assess(catalog: Catalog, recipe: Recipe, limits: [Limit], batch: Batch) -
     every mixture: List<Weight> { not meets(limits, chemistry, mixture) }
   }
 
+  claim if succeeds and result.closest is :too_coarse {
+    every other: List<Weight> {
+      not (batch.is_made_of(other) and meets(limits, chemistry, other))
+    }
+  }
+
   blend = Blend(catalog, recipe.materials())
   judge = Judge(catalog, blend, limits)
   proof allows_what_meets(judge, limits, chemistry)

@@ -1,7 +1,8 @@
-// Looks for whole numbers of steps that meet some conditions, by branch and bound. It only
-// proposes weights, and the batch module judges them before anyone sees them.
+// Looks for whole numbers of steps that meet some limits, by branch and bound. It only
+// proposes weights, and the batch module judges them before anyone sees them. It's proved right
+// when it says that there are none.
 import big { Integer }
-import ./constraints { Constraint, are_met, rules_out_all }
+import ./constraints { Constraint, Region, are_met, rules_out_all, rules_out_region }
 import ./simplex { Program, Solution }
 
 pub type Outcome = found(steps: List<Int>) | ruled_out | gave_up
@@ -26,24 +27,35 @@ pub fn is_possible(limits: [Constraint], ingredients: Size) -> Bool {
 // Moves as few steps as it can between ingredients. If it runs out of tries, it returns the best
 // that it has found.
 pub fn nearest(limits: [Constraint], start: [Int], max_tries: Size) -> Outcome {
+  claim if succeeds and result is :ruled_out {
+    every steps: List<Int> { not is_answer(steps, limits, start) }
+  }
+
   var region = Region {
     fewest: List.filled(start.size, 0),
     most: List.filled(start.size, start.sum()),
   }
 
-  var program = program_for(limits, start, region)
+  prove every steps: List<Int> {
+    if is_answer(steps, limits, start) { region.holds(steps) }
+  }
+
+  everywhere = with_total(limits, start)
+  var program = program_for(everywhere, start, region)
   var pending: List<Region> = [region]
   var best = round_with_margins(copy program, limits, start, max_tries)
   for _ in 0..max_tries {
+    invariant best is not none or holds_every_answer(pending, limits, start)
+
     next = pending.pop() else break
     change_region(edit program, region, next)
     region = next
 
-    :solved(solution) = program.solve() else continue
+    solution = solve_within(edit program, everywhere, region) else continue
     if best is some(steps) and not may_beat(solution, steps_moved(start, steps)) { continue }
     shares = shares_of(solution, start)
     if shares.find_where(share => not share.rest.is_zero()) is some(at) {
-      pending.append(region.split(at, shares[at], solution.denominator))
+      pending.append(split(region, at, shares[at], solution.denominator))
     } else {
       best = shares.map(share => share.whole)
     }
@@ -55,6 +67,64 @@ pub fn nearest(limits: [Constraint], start: [Int], max_tries: Size) -> Outcome {
     :ruled_out
   } else {
     :gave_up
+  }
+}
+
+// Whether the steps share out the same total as `start` does, and meet the limits.
+pub spec fn is_answer(steps: [Int], limits: [Constraint], start: [Int]) -> Bool {
+  steps.size == start.size
+    and steps.all(count => count >= 0)
+    and steps.sum() == start.sum()
+    and are_met(limits, steps)
+}
+
+spec fn holds_every_answer(regions: [Region], limits: [Constraint], start: [Int]) -> Bool {
+  every steps: List<Int> {
+    if is_answer(steps, limits, start) {
+      any region in regions { region.holds(steps) }
+    }
+  }
+}
+
+// The constraints that apply in every region: the batch's size, and then the limits.
+fn with_total(limits: [Constraint], start: [Int]) -> List<Constraint> {
+  claim every steps: List<Int> {
+    if is_answer(steps, limits, start) { are_met(result, steps) }
+  }
+
+  whole = between(List.filled(start.size, 1), start.sum(), start.sum())
+  prove every steps: List<Int> {
+    if is_answer(steps, limits, start) { are_met(whole, steps) }
+  } by {
+    room_at_one_rate(whole[0], 1, steps)
+    room_at_one_rate(whole[1], -1, steps)
+  }
+
+  whole + limits
+}
+
+proof fn room_at_one_rate(constraint: Constraint, rate: Int, steps: [Int]) {
+  require every i in 0..steps.size { constraint.rate(i) == rate }
+  claim constraint.room(steps) == constraint.constant.value() + rate * steps.sum()
+
+  sum_scaled(range_list(0, steps.size), rate, i => steps[i], i => constraint.rate(i) * steps[i])
+}
+
+// Returns none only if nothing in the region meets the constraints.
+fn solve_within(edit program: Program, everywhere: [Constraint], region: Region) -> Solution? {
+  claim if succeeds and result is none {
+    every steps: List<Int> { not (region.holds(steps) and are_met(everywhere, steps)) }
+  }
+
+  match program.solve() {
+    :solved(solution) => solution
+    :impossible(multipliers) => {
+      if not rules_out_region(everywhere, multipliers.last_items(everywhere.size), region) {
+        panic("the solver's reason is wrong")
+      }
+
+      none
+    }
   }
 }
 
@@ -91,15 +161,17 @@ fn rounded(shares: [Share], total: Int) -> List<Int> {
   steps
 }
 
-// Bounds on each ingredient's steps.
-data Region { fewest: List<Int>, most: List<Int> }
-
 // An ingredient's steps in a solution, which needn't be whole. `rest` is over its denominator.
 data Share { whole: Int, rest: Integer }
 
 // Returns the parts on either side of a share. The nearer comes last, so that it's tried first.
-fn Region.split(self, ingredient: Int, share: Share, denominator: Integer) -> List<Region> {
-  var below = self, above = self
+fn split(region: Region, ingredient: Int, share: Share, denominator: Integer) -> List<Region> {
+  claim result.size == 2
+  claim every steps: List<Int> {
+    if region.holds(steps) { result[0].holds(steps) or result[1].holds(steps) }
+  }
+
+  var below = region, above = region
   below.most[ingredient] = share.whole
   above.fewest[ingredient] = share.whole + 1
   if share.rest.mul_int(2).compare(denominator) < 0 { [above, below] } else { [below, above] }
@@ -108,15 +180,14 @@ fn Region.split(self, ingredient: Int, share: Share, denominator: Integer) -> Li
 // The variables are the steps added to each ingredient, and then the steps taken from each. The
 // region's constraints come first, two for each ingredient, where `change_region` expects them.
 // The limits come last.
-fn program_for(limits: [Constraint], start: [Int], region: Region) -> Program {
+fn program_for(everywhere: [Constraint], start: [Int], region: Region) -> Program {
   var constraints = List<Constraint>()
   for at in 0..start.size {
     only_this = List.filled_by(start.size, i => if i == at { 1 } else { 0 })
     constraints.append(between(only_this, region.fewest[at], region.most[at]))
   }
 
-  constraints.append(between(List.filled(start.size, 1), start.sum(), start.sum()))
-  constraints.extend(limits)
+  constraints.extend(everywhere)
   Program(2 * start.size, constraints.map(constraint => in_changes(constraint, start)))
 }
 
