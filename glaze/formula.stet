@@ -73,6 +73,7 @@ spec fn are_found_in(supplies: [Supply], catalog: Catalog, contents: [Content]) 
 pub fn Blend.new(catalog: Catalog, materials: [Text]) -> Blend fails Problem {
   spec chemistry = Chemistry { catalog, materials }
 
+  claim never panics
   claim if materials.any(material => catalog.analysis(material) is none) { fails :no_analysis(_) }
   claim succeeds == (chemistry.is_analyzed() and chemistry.has_molecular_weights())
   claim if succeeds {

@@ -120,7 +120,7 @@ fn find_adjustments(
   ranges: [Range?],
   batch: Batch,
 ) -> List<Adjustment> {
-  proved require ranges.size == weights.size
+  proved require ranges.size == weights.size, weights.size == judge.ingredient_count()
   proved require every at, range in ranges {
     range == permissible_range(judge, weights, at) and not includes(range, weights[at])
   }

@@ -1,6 +1,9 @@
 // How far one ingredient can vary while the others keep their weights.
 pub module
 
+// This covers the modules that it imports too, which work out the formula and the verdict.
+must only panic explicitly
+
 import big { Integer }
 import ./catalog { Weight }
 import ./limits { Judge }
@@ -21,7 +24,7 @@ pub spec fn includes(range: Range?, weight: Weight) -> Bool {
 // Returns the weights of one ingredient with which the glaze passes, or none if there aren't any.
 // If the glaze fails as it is, the range says what that ingredient alone would have to become.
 pub fn permissible_range(judge: Judge, weights: [Weight], ingredient: Size) -> Range? {
-  require ingredient < weights.size
+  require ingredient < weights.size, weights.size == judge.ingredient_count()
   claim every weight: Weight {
     includes(result, weight) == judge.allows(weights.with_item_at(ingredient, weight))
   }
@@ -41,7 +44,7 @@ pub fn permissible_range(judge: Judge, weights: [Weight], ingredient: Size) -> R
 }
 
 fn range_meeting(condition: Condition, weights: [Weight], ingredient: Size) -> Range? {
-  require ingredient < weights.size
+  require ingredient < weights.size, weights.size == condition.amount.rates.size
   claim every weight: Weight {
     includes(result, weight) == condition.holds(weights.with_item_at(ingredient, weight))
   } by {

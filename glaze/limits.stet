@@ -87,6 +87,7 @@ pub data Rule { limit: Limit, moles: Linear }
 
 // One blend's chemistry and limits, which can judge any weights of its materials.
 pub type Judge { pub readonly flux_moles: Linear, pub readonly rules: List<Rule> }
+  claim every rule in @rules { rule.moles.rates.size == @flux_moles.rates.size }
 
 pub fn Judge.new(catalog: Catalog, blend: Blend, limits: [Limit]) -> Judge fails Problem {
   claim succeeds == are_usable(limits, catalog)
@@ -177,6 +178,7 @@ pub fn Judge.passes(self, weights: [Weight]) -> Bool {
 // Restates the limits without division, which makes them linear in the weights.
 internal fn Judge.conditions(self) -> List<Condition> {
   claim every weights: List<Weight> { all_hold(result, weights) == @allows(weights) }
+  claim every condition in result { condition.amount.rates.size == @ingredient_count() }
 
   var conditions: List<Condition> = [Condition { amount: @flux_moles, least: 1 }]
   for at, rule in @rules {
@@ -193,6 +195,7 @@ internal fn Judge.conditions(self) -> List<Condition> {
 }
 
 fn Rule.conditions(self, flux_moles: Linear) -> List<Condition> {
+  require @moles.rates.size == flux_moles.rates.size
   claim every weights: List<Weight> {
     all_hold(result, weights)
       == (standing_of(@limit, @moles.value(weights), flux_moles.value(weights)) == :ok)
