@@ -55,11 +55,15 @@ pub spec fn Chemistry.moles(self, group: Group, weights: [Weight]) -> Int {
 }
 
 pub spec fn Chemistry.moles_per_unit(self, group: Group, material: Text) -> Int {
+  claim result >= 0
+
   contents_of(@catalog, material).sum(content => @moles_from(group, content))
 }
 
 pub spec fn Chemistry.moles_from(self, group: Group, content: Content) -> Int {
   opaque
+
+  claim result >= 0
 
   if @catalog.oxide(content.oxide) is some(oxide) and @is_in(group, oxide) {
     @scale() * content.percent.units / oxide.molecular_weight.units
@@ -76,6 +80,32 @@ pub spec fn product_of_weights(oxides: [Oxide]) -> Int {
 
   last = oxides.last() else return 1
   product_of_weights(oxides[..oxides.size - 1]) * last.molecular_weight.units
+}
+
+// Not even a trace of an oxide is lost. So a recipe has some flux if any material that
+// weighs something supplies one.
+pub proof fn every_trace_counts(
+  chemistry: Chemistry,
+  group: Group,
+  weights: [Weight],
+  at: Int,
+  content: Content,
+  oxide: Oxide,
+) {
+  require weights.size == chemistry.materials.size, 0 <= at < weights.size, weights[at] > 0
+  require contents_of(chemistry.catalog, chemistry.materials[at]).has(content)
+  require chemistry.catalog.oxide(content.oxide) == oxide, chemistry.is_in(group, oxide)
+  claim chemistry.moles(group, weights) > 0
+
+  spec names = chemistry.materials
+  moles_are_exact(chemistry, group, names[at], content, oxide)
+  prove content.percent > 0
+  prove chemistry.moles_from(group, content) > 0
+  prove chemistry.moles_per_unit(group, names[at]) > 0
+  prove chemistry.moles_per_unit(group, names[at]) * weights[at].units > 0
+  prove every i in 0..weights.size {
+    chemistry.moles_per_unit(group, names[i]) * weights[i].units >= 0
+  }
 }
 
 // The division in `moles_from` drops nothing.

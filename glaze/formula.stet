@@ -169,6 +169,7 @@ fn Blend.moles_per_unit(self, group: Group, material: Size) -> Integer {
     prove contents[at].percent == supply.percent
     prove @chemistry.catalog.oxide(supply.oxide.name) == supply.oxide
     proof sum_join(contents[..at], [contents[at]], content => @chemistry.moles_from(group, content))
+    proof moles_of_supply(@chemistry, group, contents[at], supply)
     spec before = total.value()
     if supply.is_in(group) { total = total.add(supply.moles(@common_multiple)) }
     prove total.value() == before + @chemistry.moles_from(group, contents[at])
@@ -189,9 +190,23 @@ fn Supply.is_in(self, group: Group) -> Bool {
   }
 }
 
+spec fn Supply.exact_moles(self, scale: Int) -> Int {
+  opaque
+
+  scale * @percent.units / @oxide.molecular_weight.units
+}
+
+proof fn moles_of_supply(chemistry: Chemistry, group: Group, content: Content, supply: Supply) {
+  require chemistry.catalog.oxide(content.oxide) == supply.oxide, content.percent == supply.percent
+  claim chemistry.moles_from(group, content)
+    == if chemistry.is_in(group, supply.oxide) { supply.exact_moles(chemistry.scale()) } else { 0 }
+
+  unfold chemistry.moles_from(group, content)
+}
+
 fn Supply.moles(self, scale: Integer) -> Integer {
   proved require scale.value() > 0
-  claim result.value() == scale.value() * @percent.units / @oxide.molecular_weight.units
+  claim result.value() == @exact_moles(scale.value())
 
   floor_quotient(scale.mul_int(@percent.units), Integer.from_int(@oxide.molecular_weight.units))
 }

@@ -7,7 +7,10 @@ import ./catalog { Catalog, Weight }
 import ./chemistry { Chemistry }
 import ./formula { Blend, Problem, Term, is_formula }
 import ./leeway { Range, includes, permissible_range }
-import ./limits { Judge, Limit, Verdict, allows_what_meets, are_usable, meets }
+import ./limits {
+  Judge, Limit, Verdict, allows_what_meets, are_usable, meets, scaling_keeps_the_standings,
+}
+import ./linear { is_scaled }
 
 pub data Ingredient { material: Text, weight: Weight }
 pub data Recipe { name: Text, ingredients: List<Ingredient> }
@@ -36,6 +39,16 @@ pub data Assessment {
   adjustments: List<Adjustment>,  // There are none for a recipe that passes.
 }
 
+// All that a recipe needs in order to get a verdict.
+pub spec fn can_be_judged(chemistry: Chemistry, weights: [Weight], limits: [Limit]) -> Bool {
+  require weights.size == chemistry.materials.size
+
+  chemistry.is_analyzed()
+    and chemistry.has_molecular_weights()
+    and are_usable(limits, chemistry.catalog)
+    and chemistry.moles(:fluxes, weights) > 0
+}
+
 pub fn assess(catalog: Catalog, recipe: Recipe, limits: [Limit], batch: Batch) -> Assessment
     fails Problem {
   spec chemistry = Chemistry { catalog, materials: recipe.materials() }
@@ -46,13 +59,7 @@ pub fn assess(catalog: Catalog, recipe: Recipe, limits: [Limit], batch: Batch) -
     fails :no_analysis(_)
   }
 
-  // A recipe is refused only for one of these reasons.
-  claim succeeds
-    == (chemistry.is_analyzed()
-      and chemistry.has_molecular_weights()
-      and are_usable(limits, catalog)
-      and chemistry.moles(:fluxes, given) > 0)
-
+  claim succeeds == can_be_judged(chemistry, given, limits)
   claim if succeeds { is_formula(result.formula, chemistry, given) }
   claim if succeeds { result.verdict.is_right(limits, chemistry, given) }
   claim if succeeds { result.verdict.passes() == meets(limits, chemistry, given) }
@@ -112,6 +119,35 @@ pub fn assess(catalog: Catalog, recipe: Recipe, limits: [Limit], batch: Batch) -
       find_adjustments(judge, weights, ranges, batch)
     },
   }
+}
+
+// Scaling a whole recipe, by any fraction, changes neither whether it gets a verdict nor what's low
+// or high in it. Nor does the batch that's asked for.
+pub proof fn scaling_keeps_the_assessment(
+  catalog: Catalog,
+  limits: [Limit],
+  recipe: Recipe,
+  batch: Batch,
+  scaled: Recipe,
+  other_batch: Batch,
+  up: Int,
+  down: Int,
+) {
+  spec chemistry = Chemistry { catalog, materials: recipe.materials() }
+
+  require scaled.materials() == recipe.materials(),
+    is_scaled(recipe.weights(), scaled.weights(), up, down)
+
+  claim can_be_judged(chemistry, scaled.weights(), limits)
+    == can_be_judged(chemistry, recipe.weights(), limits)
+  claim if assess(catalog, recipe, limits, batch) returns first
+      and assess(catalog, scaled, limits, other_batch) returns second {
+    second.verdict.passes() == first.verdict.passes() and every at in 0..limits.size {
+      second.verdict.findings[at].standing == first.verdict.findings[at].standing
+    }
+  }
+
+  scaling_keeps_the_standings(limits, chemistry, recipe.weights(), scaled.weights(), up, down)
 }
 
 fn find_adjustments(

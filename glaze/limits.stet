@@ -2,7 +2,7 @@
 pub module
 
 import ./catalog { Catalog, Number, Weight }
-import ./chemistry { Chemistry }
+import ./chemistry { Chemistry, Group }
 import ./formula { Blend, Problem, Proportion, measures }
 import ./linear { Condition, Linear, all_hold, difference, is_scaled, value_scales }
 
@@ -238,6 +238,62 @@ pub proof fn scaling_keeps_the_verdict(
       down,
     )
   }
+}
+
+// The same, by what the catalog says.
+pub proof fn scaling_keeps_the_standings(
+  limits: [Limit],
+  chemistry: Chemistry,
+  weights: [Weight],
+  scaled: [Weight],
+  up: Int,
+  down: Int,
+) {
+  require weights.size == chemistry.materials.size, is_scaled(weights, scaled, up, down)
+  claim (chemistry.moles(:fluxes, scaled) > 0) == (chemistry.moles(:fluxes, weights) > 0)
+  claim every limit in limits {
+    limit.standing_in(chemistry, scaled) == limit.standing_in(chemistry, weights)
+  } by {
+    moles_scale(chemistry, :named(limit.oxides), weights, scaled, up, down)
+    standing_scales(
+      limit,
+      chemistry.moles(:named(limit.oxides), weights),
+      chemistry.moles(:fluxes, weights),
+      chemistry.moles(:named(limit.oxides), scaled),
+      chemistry.moles(:fluxes, scaled),
+      up,
+      down,
+    )
+  }
+
+  moles_scale(chemistry, :fluxes, weights, scaled, up, down)
+}
+
+proof fn moles_scale(
+  chemistry: Chemistry,
+  group: Group,
+  weights: [Weight],
+  scaled: [Weight],
+  up: Int,
+  down: Int,
+) {
+  require weights.size == chemistry.materials.size, is_scaled(weights, scaled, up, down)
+  claim chemistry.moles(group, scaled) * down == chemistry.moles(group, weights) * up
+
+  spec all = range_list(0, weights.size)
+  spec names = chemistry.materials
+  sum_scaled(
+    all,
+    up,
+    i => chemistry.moles_per_unit(group, names[i]) * weights[i].units,
+    i => chemistry.moles_per_unit(group, names[i]) * (weights[i].units * up),
+  )
+  sum_scaled(
+    all,
+    down,
+    i => chemistry.moles_per_unit(group, names[i]) * scaled[i].units,
+    i => chemistry.moles_per_unit(group, names[i]) * (weights[i].units * up),
+  )
 }
 
 proof fn standing_scales(
