@@ -8,7 +8,7 @@ import ./batch { Batch }
 import ./catalog { Number, Weight }
 import ./formula { Places, Problem, Term }
 import ./glaze { Assessment, Recipe }
-import ./leeway { Range }
+import ./leeway { Range, includes }
 import ./limits { Finding }
 
 pub const caution: Str =
@@ -92,21 +92,24 @@ fn ranges_table(recipe: Recipe, ranges: [Range?]) -> Text {
   format_table(rows, [:left, :right])
 }
 
-// Rounds both ends inward, so that every weight that's shown passes. They're left as they are if
-// rounding would empty the range, or shut out the ingredient's present weight.
 fn range_text(permitted: Range?, present: Weight) -> Text {
   range = permitted else return "none passes"
+  shown = rounded_inward(range, present)
+  span(shown.least, if range.is_open_ended() { none } else { shown.most })
+}
+
+// The ends are left as they are if rounding would empty the range, or shut out the present weight.
+fn rounded_inward(range: Range, present: Weight) -> Range {
+  // Every weight that's shown passes, and a recipe that passes is never shown as out of range.
+  claim range.least <= result.least and result.most <= range.most
+  claim includes(result, present) == includes(range, present)
+
   least_unit = fourth_digit(range.least)
   least = (i128(range.least.units) + least_unit - 1) / least_unit * least_unit
   most = range.most.units - range.most.units % fourth_digit(range.most)
   loses_present = range.least <= present <= range.most and not (least <= present.units <= most)
-  shown = if least > most or loses_present {
-    range
-  } else {
-    Range { least: Weight.units(Int(least)), most: Weight.units(most) }
-  }
-
-  span(shown.least, if range.is_open_ended() { none } else { shown.most })
+  if least > most or loses_present { return range }
+  Range { least: Weight.units(Int(least)), most: Weight.units(most) }
 }
 
 // What a weight's fourth significant digit is worth, in its smallest units.

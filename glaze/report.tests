@@ -39,7 +39,8 @@ test "a whole report" {
     #2: less Whiting
     #3: more Silica
 
-    {caution}
+    These limits say nothing about food safety. That takes laboratory tests of fired ware.
+
     """
 }
 
@@ -66,6 +67,29 @@ test "a range that's shown lies within the real one" (range: Range, present: Wei
 test "the report says why there's nothing to try" {
   expect report_on(1, Limit { oxides: ["MgO"], min: 0.1 }).contains("No mixture of these")
   expect report_on(1, glass, step: 25).contains("No batch of 100 in steps of 25 passes.")
+}
+
+test "a search that gave up doesn't tell the potter to stop looking" {
+  recipe = Recipe { name: "Lime", ingredients: [Ingredient { material: "Whiting", weight: 1 }] }
+  batch = Batch { size: 100, step: 1 }
+  unsure = Assessment { ..assess(sample_catalog(), recipe, [glass], batch), closest: :gave_up }
+  expect describe(recipe, "Cone 10", batch, unsure)
+    .contains("No batch of 100 in steps of 1 was found, though one may exist.")
+}
+
+test "neither a dead end nor a refusal speaks of food or safety" {
+  recipe = Recipe { name: "Lime", ingredients: [] }
+  problems: List<Problem> = [
+    :no_analysis(["Ash"]),
+    :no_molecular_weight("PbO"),
+    :no_flux,
+    :no_limits,
+  ]
+  dead_ends = [report_on(1, Limit { oxides: ["MgO"], min: 0.1 }), report_on(1, glass, step: 25)]
+  for text in problems.map(problem => describe_problem(recipe, "Cone 10", problem)) + dead_ends {
+    rest = text.trim_suffix(caution).lower_ascii()
+    expect not rest.contains("food") and not rest.contains("safe")
+  }
 }
 
 test "only the caution speaks of food or safety" (silica: Weight) {

@@ -1,10 +1,12 @@
 // glaze FOLDER FIRING [RECIPE...]
 import cli
-import glaze { Recipe, assess }
+import glaze { Recipe, assess, can_be_judged }
 import io
 import system
 import glaze/batch { Batch, is_whole_steps }
 import glaze/catalog { Catalog, Weight }
+import glaze/chemistry { Chemistry }
+import glaze/limits { meets }
 import glaze/report
 import glaze/studio { Files, Firing, Studio }
 
@@ -67,6 +69,18 @@ fn choose_recipes(studio: Studio, names: [Text]) -> List<Recipe> {
 }
 
 fn check_recipe(catalog: Catalog, recipe: Recipe, firing: Firing, batch: Batch) -> (Outcome, Text) {
+  spec chemistry = Chemistry { catalog, materials: recipe.materials() }
+
+  claim if not can_be_judged(chemistry, recipe.weights(), firing.limits) {
+    result.0 == :no_verdict
+  } else if meets(firing.limits, chemistry, recipe.weights()) {
+    result.0 == :within_limits
+  } else {
+    result.0 == :outside_limits
+  }
+
+  claim result.0 == :no_verdict or result.1.ends_with(report.caution)
+
   assessment = assess(catalog, recipe, firing.limits, batch) catch problem {
     return (:no_verdict, report.describe_problem(recipe, firing.name, problem))
   }

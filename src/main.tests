@@ -4,7 +4,7 @@ import server/scenarios { CommandResult, run_command, write_file }
 const oxides: Str = embed "../examples/studio/oxides.csv"
 const materials: Str = embed "../examples/studio/materials.csv"
 const recipe_rows: Str = embed "../examples/studio/recipes.csv"
-const limits: Str = embed "../examples/studio/limits.csv"
+const limit_rows: Str = embed "../examples/studio/limits.csv"
 
 fn with_tool(scene: fn()) {
   scenarios.run(
@@ -14,7 +14,7 @@ fn with_tool(scene: fn()) {
       ("studio/oxides.csv", oxides),
       ("studio/materials.csv", materials),
       ("studio/recipes.csv", recipe_rows),
-      ("studio/limits.csv", limits),
+      ("studio/limits.csv", limit_rows),
     ],
     scene,
   )
