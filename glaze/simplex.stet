@@ -50,11 +50,9 @@ pub type Answer = solved(Solution) | impossible(multipliers: List<Integer>)
 
 pub data Stalled {}
 
-// A solution takes a pivot or two for each constraint, so only a cycle would come near this.
-const pivots_per_constraint = 1_000
-
-// Each choice goes to the lowest-numbered variable (Bland's rule), so the loop doesn't cycle.
-pub fn Program.solve(edit self) -> Answer fails Stalled {
+// Each choice goes to the lowest-numbered variable (Bland's rule), so the loop doesn't cycle. That
+// isn't proved, so there's also a limit on pivots, far above the few per constraint that are usual.
+pub fn Program.solve(edit self, pivots_per_constraint: Size = 1_000) -> Answer fails Stalled {
   var pivots_left = pivots_per_constraint * @basic.size
   while @broken_row() is some(row) {
     decreases pivots_left

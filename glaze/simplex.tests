@@ -65,3 +65,9 @@ test "finds it again after a constraint moves" (first: [Line; 3], moves: List<(P
     expect_best(program.solve(), lines)
   }
 }
+
+test "running out of pivots isn't mistaken for an answer" {
+  var program = program_of([Line { a: 1, b: 1, c: -1 }])
+  expect program.solve(pivots_per_constraint: 0) fails Stalled {}
+  expect program.solve(pivots_per_constraint: 1) is :solved(_)
+}

@@ -1,6 +1,7 @@
 #!/usr/bin/env python3
 """Runs the built command on a large made-up studio, and checks its report in exact fractions."""
 import csv
+import itertools
 import os
 import random
 import re
@@ -18,6 +19,7 @@ LIMITS = {
     "Al2O3": ("0.3", "0.45"),
     "SiO2": ("2.5", "3.5"),
 }
+COARSE = 25  # With this step, a small recipe's batches can all be tried.
 rng = random.Random(1)
 
 
@@ -89,33 +91,62 @@ def check_range(recipe, material, shown):
         assert end in ("0", "more") or not passes(recipe | {material: weight * beyond})
 
 
-def check_report(recipe, report):
+def every_batch(recipe, step):
+    for picked in itertools.combinations_with_replacement(recipe, int(100 / step)):
+        yield {material: picked.count(material) for material in set(picked)}
+
+
+def check_tile(recipe, tile, title, step):
+    assert sum(tile.values()) == 100 and passes(tile)
+    assert all(weight % step == 0 for weight in tile.values())
+    _, direction, material = title.split(" ", 2)
+    if direction not in ("more", "less"):
+        return
+    share = Fraction(100 * recipe[material], sum(recipe.values()))
+    assert tile[material] > share if direction == "more" else tile[material] < share
+    scale = (100 - tile[material]) / (sum(recipe.values()) - recipe[material])
+    assert all(abs(tile[other] - recipe[other] * scale) < step for other in recipe if other != material)
+
+
+def check_report(recipe, report, step):
     headline, unity, findings, ranges, tiles, caution = report.split("\n\n")
     assert headline.endswith("within the limits" if passes(recipe) else "outside the limits")
     shown = dict(re.findall(r"(\w+) (\d+\.\d+)", unity))
-    for oxide, value in formula(recipe).items():
+    exact = formula(recipe)
+    for oxide, value in exact.items():
         assert abs(Fraction(shown.get(oxide, 0)) - value) <= Fraction("0.0005")
     assert [row[-1] for row in cells(findings)] == standings(recipe)
+    for name, found, _, _ in cells(findings):
+        assert abs(Fraction(found) - sum(exact[oxide] for oxide in name.split("+"))) < Fraction("0.001")
     for material, _, span in cells(ranges):
         check_range(recipe, material, span)
     assert "nothing about food safety" in caution
 
+    if tiles.startswith("No ") and step == COARSE and len(recipe) <= 4:
+        assert not any(map(passes, every_batch(recipe, step)))
     if tiles.startswith("No mixture"):
         assert all(row[-1] == "none passes" for row in cells(ranges))
         return
+    if tiles.startswith(f"No batch of 100 in steps of {COARSE} passes"):
+        return
     assert tiles.startswith("Batches of 100"), tiles
     names, *columns = zip(*cells(tiles)[1:1 + len(recipe)])
-    for column in columns:
-        weights = [Fraction(cell) for cell in column]
-        assert sum(weights) == 100 and passes(dict(zip(names, weights)))
+    for column, title in zip(columns, tiles.splitlines()[2 + len(recipe):], strict=True):
+        check_tile(recipe, dict(zip(names, map(Fraction, column))), title, step)
+
+
+def check_run(step, *options):
+    ran = subprocess.run([os.environ["PROGRAM"], "studio", "hot", *options], capture_output=True, text=True)
+    assert (ran.returncode, ran.stderr) == (1, ""), ran.stderr
+    for recipe, report in zip(RECIPES, re.split(r"\n\n-+\n\n", ran.stdout), strict=True):
+        try:
+            check_report(recipe, report, step)
+        except AssertionError:
+            print(report)
+            raise
+    return ran.stdout
 
 
 save_studio()
-ran = subprocess.run([os.environ["PROGRAM"], "studio", "hot"], capture_output=True, text=True)
-assert (ran.returncode, ran.stderr) == (1, ""), ran.stderr
-for recipe, report in zip(RECIPES, re.split(r"\n\n-+\n\n", ran.stdout), strict=True):
-    try:
-        check_report(recipe, report)
-    except AssertionError:
-        print(report)
-        raise
+printed = check_run(Fraction("0.1")) + check_run(COARSE, "--step", str(COARSE))
+assert all(words in printed for words in ("No mixture", "No batch", ": more", ": less"))
