@@ -82,8 +82,8 @@ pub spec fn product_of_weights(oxides: [Oxide]) -> Int {
   product_of_weights(oxides[..oxides.size - 1]) * last.molecular_weight.units
 }
 
-// Not even a trace of an oxide is lost. So a recipe has some flux if any material that
-// weighs something supplies one.
+// Not even a trace of an oxide is lost. So a recipe has some flux if any material that weighs
+// something supplies one.
 pub proof fn every_trace_counts(
   chemistry: Chemistry,
   group: Group,

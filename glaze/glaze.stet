@@ -15,8 +15,19 @@ import ./linear { is_scaled }
 pub data Ingredient { material: Text, weight: Weight }
 pub data Recipe { name: Text, ingredients: List<Ingredient> }
 
-pub fn Recipe.materials(self) -> List<Text> { @ingredients.map(ingredient => ingredient.material) }
-pub fn Recipe.weights(self) -> List<Weight> { @ingredients.map(ingredient => ingredient.weight) }
+pub fn Recipe.materials(self) -> List<Text> {
+  claim result.size == @ingredients.size
+  claim every at, ingredient in @ingredients { result[at] == ingredient.material }
+
+  @ingredients.map(ingredient => ingredient.material)
+}
+
+pub fn Recipe.weights(self) -> List<Weight> {
+  claim result.size == @ingredients.size
+  claim every at, ingredient in @ingredients { result[at] == ingredient.weight }
+
+  @ingredients.map(ingredient => ingredient.weight)
+}
 
 // A batch that mends the recipe with more or less of the ingredient at this position.
 pub data Adjustment { ingredient: Size, direction: Direction, weights: List<Weight> }
