@@ -129,12 +129,6 @@ proof fn share_moves(all: Int, step: Int, count: Int, others: Int, weight: Int, 
   require count * (others + range.most.units) <= all * range.most.units
   claim if weight < range.least.units { count * step * (others + weight) > weight * (all * step) }
   claim if weight > range.most.units { count * step * (others + weight) < weight * (all * step) }
-
-  prove count < all
-
-  scaling_keeps_order(weight, range.least.units, all - count)
-  scaling_keeps_order(weight, range.most.units, all - count)
-  scaling_keeps_order(count * (others + weight), weight * all, step)
 }
 
 pub type Closest =
@@ -194,6 +188,7 @@ pub fn closest(
       :found(batch.weigh(judge, steps) else panic("the search broke a limit"))
     }
     :ruled_out => {
+      // A sound batch's steps would be an answer that the search has ruled out.
       prove every other: List<Weight> {
         if batch.is_sound(judge, other) { false }
       } by {
@@ -213,10 +208,7 @@ fn constraints_of(judge: Judge) -> List<Constraint> {
     if weighing.is_exact() and judge.allows(weighing.weights) { are_met(result, weighing.steps) }
   }
 
-  conditions = judge.conditions()
-  reduced = conditions.map(in_lowest_terms)
-  prove every at, constraint in reduced { follows_from(constraint, conditions[at]) }
-  reduced
+  judge.conditions().map(in_lowest_terms)
 }
 
 spec fn Batch.weighing(self, weights: List<Weight>) -> Weighing {

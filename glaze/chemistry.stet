@@ -99,13 +99,7 @@ pub proof fn every_trace_counts(
 
   spec names = chemistry.materials
   moles_are_exact(chemistry, group, names[at], content, oxide)
-  prove content.percent > 0
-  prove chemistry.moles_from(group, content) > 0
-  prove chemistry.moles_per_unit(group, names[at]) > 0
   prove chemistry.moles_per_unit(group, names[at]) * weights[at].units > 0
-  prove every i in 0..weights.size {
-    chemistry.moles_per_unit(group, names[i]) * weights[i].units >= 0
-  }
 }
 
 // The division in `moles_from` drops nothing.

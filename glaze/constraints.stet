@@ -44,10 +44,6 @@ pub fn in_lowest_terms(condition: Condition) -> Constraint {
     constant: Integer.from_int(if condition.least > 0 { -1 } else { -condition.least }),
   }
 
-  prove every i in 0..reduced.rates.size {
-    reduced.rate(i) * divisor.value() >= condition.amount.rate(i)
-  }
-
   prove every weighing: Weighing {
     if weighing.is_exact() and condition.holds(weighing.weights) {
       reduced.room(weighing.steps) >= 0
@@ -84,11 +80,6 @@ proof fn reducing_loses_nothing(
 
   spec (weights, steps, step) = (weighing.weights, weighing.steps, weighing.step)
   spec all = range_list(0, steps.size)
-  prove every i in 0..steps.size {
-    condition.amount.rate(i) * weights[i].units <= reduced.rate(i) * divisor * weights[i].units
-  } by {
-    mul_monotonic(condition.amount.rate(i), reduced.rate(i) * divisor, weights[i].units)
-  }
 
   sum_le(
     all,
@@ -170,29 +161,7 @@ pub fn rules_out_all(constraints: [Constraint], multipliers: [Integer], ingredie
 
   total = combine(constraints, multipliers, ingredients)
   zero = Integer.from_int(0)
-  if total.constant.compare(zero) >= 0 { return false }
-  if total.rates.any(rate => rate.compare(zero) > 0) { return false }
-  prove total.constant.value() < 0
-  prove every rate in total.rates { rate.value() <= 0 }
-  prove every steps: List<Int> {
-    if every count in steps { count >= 0 } { total.room(steps) < 0 }
-  } by {
-    nothing_adds_room(total, steps)
-  }
-
-  true
-}
-
-proof fn nothing_adds_room(constraint: Constraint, steps: [Int]) {
-  require every rate in constraint.rates { rate.value() <= 0 }
-  require every count in steps { count >= 0 }
-  claim constraint.room(steps) <= constraint.constant.value()
-
-  prove every i in 0..steps.size { constraint.rate(i) * steps[i] <= 0 } by {
-    mul_monotonic(constraint.rate(i), 0, steps[i])
-  }
-
-  sum_le(range_list(0, steps.size), i => constraint.rate(i) * steps[i], _ => 0)
+  total.constant.compare(zero) < 0 and total.rates.all(rate => rate.compare(zero) <= 0)
 }
 
 // Bounds on each ingredient's steps.

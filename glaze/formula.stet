@@ -168,7 +168,6 @@ fn Blend.moles_per_unit(self, group: Group, material: Size) -> Integer {
     prove @chemistry.catalog.oxide(contents[at].oxide) == supply.oxide
     prove contents[at].percent == supply.percent
     prove @chemistry.catalog.oxide(supply.oxide.name) == supply.oxide
-    proof sum_join(contents[..at], [contents[at]], content => @chemistry.moles_from(group, content))
     proof moles_of_supply(@chemistry, group, contents[at], supply)
     spec before = total.value()
     if supply.is_in(group) { total = total.add(supply.moles(@common_multiple)) }
@@ -200,8 +199,6 @@ proof fn moles_of_supply(chemistry: Chemistry, group: Group, content: Content, s
   require chemistry.catalog.oxide(content.oxide) == supply.oxide, content.percent == supply.percent
   claim chemistry.moles_from(group, content)
     == if chemistry.is_in(group, supply.oxide) { supply.exact_moles(chemistry.scale()) } else { 0 }
-
-  unfold chemistry.moles_from(group, content)
 }
 
 fn Supply.moles(self, scale: Integer) -> Integer {

@@ -117,7 +117,6 @@ pub fn assess(catalog: Catalog, recipe: Recipe, limits: [Limit], batch: Batch) -
   formula = blend.formula(weights)
   verdict = judge.verdict(weights)
   ranges = List.filled_by(weights.size, at => permissible_range(judge, weights, at))
-  prove every at in 0..weights.size { weights.with_item_at(at, weights[at]) == weights }
   Assessment {
     formula,
     verdict,

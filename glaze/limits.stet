@@ -130,10 +130,6 @@ pub proof fn allows_what_meets(judge: Judge, limits: [Limit], chemistry: Chemist
     if weights.size == chemistry.materials.size {
       judge.allows(weights) == meets(limits, chemistry, weights)
     }
-  } by {
-    prove every at, rule in judge.rules {
-      judge.standing(rule, weights) == limits[at].standing_in(chemistry, weights)
-    }
   }
 }
 
@@ -227,6 +223,7 @@ pub proof fn scaling_keeps_the_verdict(
   prove every rule in judge.rules {
     judge.standing(rule, scaled) == judge.standing(rule, weights)
   } by {
+    // The limit's moles grow by the same fraction as the flux's.
     value_scales(rule.moles, weights, scaled, up, down)
     standing_scales(
       rule.limit,

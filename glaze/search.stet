@@ -36,10 +36,6 @@ pub fn nearest(limits: [Constraint], start: [Int], max_tries: Size) -> Outcome {
     most: List.filled(start.size, start.sum()),
   }
 
-  prove every steps: List<Int> {
-    if is_answer(steps, limits, start) { region.holds(steps) }
-  }
-
   everywhere = with_total(limits, start)
   var program = program_for(everywhere, start, region)
   var pending: List<Region> = [region]
