@@ -16,6 +16,10 @@
 5. Suggested weights add up exactly to my batch size.
 6. Suggested weights still pass after they're rounded for my scale.
 7. No result ever tells me that a glaze is food safe.
+8. Every proportion is the one that my analyses and molecular weights give.
+9. If I've supplied every analysis and molecular weight, some flux and a limit, I get a verdict.
+10. A tile with "more" of an ingredient has a larger share of it, and one with "less" a smaller share.
+11. I'm told that no mixture or no batch passes only if none does.
 
 ## Other rules
 - A proportion that lies exactly on a limit passes. An oxide with no limit isn't judged, and one
@@ -34,6 +38,7 @@
 - A printed range is rounded inward to four digits, unless that would empty it or shut out the
   present weight. A proportion that misses a limit is never rounded onto it in the table of limits.
 - Suggestions change as little as they can, so they tend to lie just inside a limit.
-- The search for the closest batch makes 2,000 tries, and then gives the best that it has. Where the
-  limits are about as narrow as one step's effect it may have none, and says that one may exist. An
-  adjustment of one ingredient is left out if 1,000 further steps give no rounding that passes.
+- The search for the closest batch makes up to 2,000 tries at rounding a first answer and 2,000 at a
+  closer one, and then gives the best that it has. Where the limits are about as narrow as one step's
+  effect it may have none, and says that one may exist. It says the same if its solver ever stalls.
+- An adjustment of one ingredient is left out if 1,000 further steps give no rounding that passes.
