@@ -77,3 +77,14 @@ test "bad input prints no verdict at all" with scenarios {
       == refusal("recipes.csv, line 2: weight can't be negative")
   })
 }
+
+test "a limit isn't lost to a no-break space in its firing's name" with scenarios {
+  with_tool(() => {
+    write_file(
+      "studio/limits.csv",
+      "firing,oxide,min,max\nCone 10,CaO,,0.8\nCone\u{a0}10,SiO2,3,4\n",
+    )
+    expect headlines("studio 'cone 10' 'new clear'")
+      == (1, ["New Clear at Cone 10: outside the limits"])
+  })
+}
