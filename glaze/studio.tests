@@ -1,3 +1,6 @@
+import ./batch { Batch }
+import ./glaze { assess }
+
 const sample = Files {
   oxides: "oxide,molecular weight,flux\nCaO,56.08,yes\n",
   materials: "material,CaO,SiO2,LOI,notes\nWhiting,56,,44,from the old mine\n",
@@ -89,4 +92,64 @@ test "no cell is lost to a missing heading or a decimal comma" {
     ..sample,
     recipes: sample.recipes + "Clear,Silica,2,5",
   }) fails Mistake { line: 3, .. }
+}
+
+// Ways to type a name that a spreadsheet doesn't tell apart.
+table Gap   | typed: Str {
+  space     | " "
+  two       | "  "
+  no_break  | "\u{a0}"
+  narrow    | "\u{202f}"
+  tab       | "\t"
+  with_mark | " \u{200b} "
+}
+
+table Unseen      | typed: Str {
+  nothing         | ""
+  zero_width      | "\u{200b}"
+  soft_hyphen     | "\u{ad}"
+  direction_mark  | "\u{200e}"
+  byte_order_mark | "\u{feff}"
+}
+
+data Spelling { gap: Gap, unseen: Unseen, in_capitals: Bool }
+
+fn Spelling.of(self, name: Str) -> Text {
+  spaced = name.replace(" ", @gap.typed)
+  cased = if @in_capitals { spaced.upper_ascii() } else { spaced }
+  "{@unseen.typed}{cased[..1]}{@unseen.typed}{cased[1..]}{@unseen.typed}"
+}
+
+test "names that look alike are the same name, in every file" (ways: [Spelling; 13]) {
+  studio = Studio.read(Files {
+    oxides: "oxide,{ways[0].of("molecular weight")},flux\n{ways[1].of("CaO")},56.08,yes",
+    materials: "material,{ways[2].of("CaO")}\n{ways[3].of("Bone Ash")},56\nLime,100",
+    recipes: """
+      recipe,material,weight
+      {ways[4].of("New Clear")},{ways[5].of("Bone Ash")},1
+      New Clear 2,Lime,1
+      {ways[6].of("New Clear")},Lime,2
+      """,
+    limits: """
+      firing,oxide,min,max
+      {ways[7].of("Cone 10")},{ways[8].of("CaO")},1,
+      Cone 1 0,CaO,3,
+      {ways[9].of("Cone 10")},CaO,2,
+      """,
+  })
+
+  recipe = studio.recipe(ways[10].of("New Clear")) else panic("the recipe wasn't found")
+  firing = studio.firing(ways[11].of("Cone 10")) else panic("the firing wasn't found")
+  expect recipe.weights() == [1, 2]
+  expect assess(studio.catalog, recipe, firing.limits, Batch { size: 3, step: 1 }).verdict.findings
+      .map(finding => finding.standing)
+    == [:ok, :low]
+  expect studio.catalog.oxide(ways[12].of("CaO")) is not none
+}
+
+test "a name that can't be seen is blank" (unseen: Unseen) {
+  expect mistake_in(Files { ..sample, limits: sample.limits + "{unseen.typed},CaO,0,1" })
+    == "limits.csv, line 3: firing is blank"
+  expect mistake_in(Files { ..sample, materials: "material,{unseen.typed}\nSilica,100" })
+    == "materials.csv, line 2: column 2 has no heading"
 }
