@@ -30,8 +30,9 @@
   flux, an empty list of limits, and a supplied or limited oxide with no molecular weight.
 - Colorants and other additions are ordinary ingredients. They count toward the batch size, and a
   suggestion may change them or leave them out.
-- Names match whatever their case. An oxide or a material that's listed twice is refused, as is a
-  material that's twice in one recipe.
+- Names match whatever their case, the kind or number of spaces between their words, and any
+  characters that can't be seen. A name that differs in any other way is another name.
+- An oxide or a material that's listed twice is refused, as is a material that's twice in one recipe.
 - Files are UTF-8, with commas between cells and a point in numbers. A number with more than six
   decimal places, or above about 9.2 trillion, is refused and never rounded. A mistake in any row
   stops the whole run.

@@ -1,7 +1,7 @@
-// What the potter knows about her oxides and raw materials. Names are matched whatever their case.
+// What the potter knows about her oxides and raw materials.
 pub module
 
-import unicode { name_key }
+import ./names { name_key }
 
 // Every number that the potter supplies is exact, with up to six decimal places.
 pub type Number = Decimal(6)

@@ -2,8 +2,9 @@
 pub module
 
 import csv
-import unicode { name_key }
+import unicode
 import ./catalog { Number }
+import ./names { name_key }
 
 pub data Mistake { file: Text, line: Size, message: Text }
 
@@ -33,7 +34,7 @@ internal fn each_row(file: Str, text: Str, required: [Str], handle: fn(Row) fail
       for at, written in reader.row {
         cell = Cell { column: columns[at], text: unicode.trim(written) }
         if cell.text.is_empty() { continue }
-        if cell.column.is_empty() { fail row.mistake("column {at + 1} has no heading") }
+        if reader.names[at].is_empty() { fail row.mistake("column {at + 1} has no heading") }
         row.cells[reader.names[at]] = cell
       }
 
@@ -50,6 +51,7 @@ internal fn Row.mistake(self, message: Str) -> Mistake {
 
 internal fn Row.text(self, column: Str) -> Text fails Mistake {
   cell = @cells.get(column) else fail @mistake("{column} is blank")
+  if name_key(cell.text).is_empty() { fail @mistake("{column} is blank") }
   cell.text
 }
 

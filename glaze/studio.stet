@@ -1,10 +1,11 @@
 // Reads everything that the potter supplies from the text of four CSV files.
 pub module
 
-import unicode { name_key }
+import unicode
 import ./catalog { Analysis, Catalog, Content, MolecularWeight, Oxide, Percent }
 import ./glaze { Ingredient, Recipe }
 import ./limits { Limit }
+import ./names { name_key }
 import ./sheet { Mistake, Row, each_row }
 
 pub data Files { oxides: Text, materials: Text, recipes: Text, limits: Text }
