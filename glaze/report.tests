@@ -1,6 +1,6 @@
 import ./glaze { Ingredient, assess }
 import ./limits { Limit }
-import ./samples { sample_catalog }
+import ./samples { cone_10, leach, sample_catalog }
 
 fn report_on(silica: Weight, limit: Limit, step: Weight = 0.1) -> Text {
   recipe = Recipe {
@@ -96,4 +96,28 @@ test "only the caution speaks of food or safety" (silica: Weight) {
   text = report_on(silica, glass)
   rest = text.trim_suffix(caution).lower_ascii()
   expect not rest.contains("food") and not rest.contains("safe")
+}
+
+fn leach_recipe(weights: [Weight]) -> Recipe {
+  ingredients =
+    List.filled_by(weights.size, i => Ingredient { material: leach[i], weight: weights[i] })
+  Recipe { name: "Leach", ingredients }
+}
+
+// Each tile's weights, as they're printed.
+fn tiles_in(text: Str) -> List<List<Number>> {
+  rows = text.split_text("\n\n")
+    .list()[4]
+    .lines()[2..2 + leach.size]
+    .map(line => line.words().filter_map(word => Number.read(word)))
+  List.filled_by(rows[0].size, tile => rows.map(row => row[tile]))
+}
+
+// Scaled to 100, the recipe is 34.78, 34.78, 21.74 and 8.70.
+test "the tile that's called the closest isn't further off than an adjustment" {
+  recipe = leach_recipe([40, 40, 25, 10])
+  batch = Batch { size: 100, step: 1 }
+  text = describe(recipe, "Cone 10", batch, assess(sample_catalog(), recipe, cone_10, batch))
+  expect text.contains("#1: the closest found to the recipe")
+  expect tiles_in(text)[0] == [35, 35, 21, 9]
 }
