@@ -121,3 +121,28 @@ test "the tile that's called the closest isn't further off than an adjustment" {
   expect text.contains("#1: the closest found to the recipe")
   expect tiles_in(text)[0] == [35, 35, 21, 9]
 }
+
+type Grams = Int where 10 <= it <= 50
+
+// The weight by which a tile differs from the recipe, when both are scaled to the same total.
+fn weight_off(tile: [Number], grams: [Int]) -> Int {
+  List
+    .filled_by(tile.size, i => (tile[i].units * grams.sum() - grams[i] * tile.sum().units).abs())
+    .sum()
+}
+
+test "no tile is closer to the recipe than the first, whatever the search found" (
+  parts: [Grams; 4],
+  search_gave_up: Bool,
+) {
+  grams = parts.map(part => Int(part))
+  recipe = leach_recipe(grams.map(count => Weight.units(count * 1_000_000)))
+  batch = Batch { size: 100, step: each(0.1, 1, 2) }
+  var assessment = assess(sample_catalog(), recipe, cone_10, batch)
+  if search_gave_up and not assessment.adjustments.is_empty() { assessment.closest = :gave_up }
+
+  text = describe(recipe, "Cone 10", batch, assessment)
+  tiles = tiles_in(text)
+  expect text.contains("#1: the closest found to the recipe")
+  expect tiles.all(tile => weight_off(tiles[0], grams) <= weight_off(tile, grams))
+}

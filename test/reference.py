@@ -108,6 +108,11 @@ def check_tile(recipe, tile, title, step):
     assert all(abs(tile[other] - recipe[other] * scale) < step for other in recipe if other != material)
 
 
+def weight_off(recipe, column):
+    total = sum(recipe.values())
+    return sum(abs(Fraction(shown) - Fraction(100 * weight, total)) for shown, weight in zip(column, recipe.values()))
+
+
 def check_report(recipe, report, step):
     headline, unity, findings, ranges, tiles, caution = report.split("\n\n")
     assert headline.endswith("within the limits" if passes(recipe) else "outside the limits")
@@ -133,6 +138,7 @@ def check_report(recipe, report, step):
     names, *columns = zip(*cells(tiles)[1:1 + len(recipe)])
     for column, title in zip(columns, tiles.splitlines()[2 + len(recipe):], strict=True):
         check_tile(recipe, dict(zip(names, map(Fraction, column))), title, step)
+    assert weight_off(recipe, columns[0]) == min(weight_off(recipe, column) for column in columns)
 
 
 def check_run(step, *options):
