@@ -38,7 +38,9 @@
   stops the whole run.
 - A printed range is rounded inward to four digits, unless that would empty it or shut out the
   present weight. A proportion that misses a limit is never rounded onto it in the table of limits.
-- Suggestions change as little as they can, so they tend to lie just inside a limit.
+- Suggestions change as little as they can, so they tend to lie just inside a limit. The search counts
+  that from the recipe as rounded to the step. The report's first tile is the search's batch, or an
+  adjustment if one is closer to the exact recipe.
 - The search for the closest batch makes up to 2,000 tries at rounding a first answer and 2,000 at a
   closer one, and then gives the best that it has. Where the limits are about as narrow as one step's
   effect it may have none, and says that one may exist. It says the same if its solver ever stalls.

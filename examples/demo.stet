@@ -28,5 +28,5 @@ fn main() {
     )
   }
 
-  if assessment.closest is :found(weights) { Console.print("Try {weights}") }
+  if assessment.nearest_suggestion(recipe) is some(weights) { Console.print("Try {weights}") }
 }

@@ -1,6 +1,7 @@
 // Batches that the potter can weigh out on her scale.
 pub module
 
+import big { Integer }
 import decimal { split_by_weights }
 import ./catalog { Weight }
 import ./constraints { Constraint, Weighing, are_met, follows_from, in_lowest_terms }
@@ -54,6 +55,22 @@ pub spec fn gain_in_share(before: [Weight], after: [Weight], ingredient: Int) ->
 
   after[ingredient].units * before.sum(weight => weight.units)
     - before[ingredient].units * after.sum(weight => weight.units)
+}
+
+// Adds up how far each ingredient's share is from the recipe's. It's multiplied by both totals, so
+// it only compares batches of one size.
+internal fn gap_in_shares(recipe: [Weight], batch: [Weight]) -> Integer {
+  require batch.size == recipe.size
+
+  recipe_total = Integer.from_i128(recipe.sum(weight => i128(weight.units)))
+  batch_total = Integer.from_i128(batch.sum(weight => i128(weight.units)))
+  var total = Integer.from_int(0)
+  for at, weight in recipe {
+    gain = recipe_total.mul_int(batch[at].units).sub(batch_total.mul_int(weight.units))
+    total = total.add(gain.abs())
+  }
+
+  total
 }
 
 // Rounding the other ingredients can break a limit that they only just meet. A few more steps

@@ -2,7 +2,7 @@
 // beside this one offer each part of it. Nothing here can tell whether a glaze is food safe.
 pub module
 
-import ./batch { Batch, Closest, adjust_one, closest, gain_in_share }
+import ./batch { Batch, Closest, adjust_one, closest, gain_in_share, gap_in_shares }
 import ./catalog { Catalog, Weight }
 import ./chemistry { Chemistry }
 import ./formula { Blend, Problem, Term, is_formula }
@@ -48,6 +48,28 @@ pub data Assessment {
   ranges: List<Range?>,
   closest: Closest,
   adjustments: List<Adjustment>,  // There are none for a recipe that passes.
+}
+
+// Returns the suggested batch that differs least from the recipe. That may be an adjustment, since
+// the search counts from the recipe as it's rounded, and may stop early.
+pub fn Assessment.nearest_suggestion(self, recipe: Recipe) -> List<Weight>? {
+  claim (result is none) == (@closest is not :found(_) and @adjustments.is_empty())
+  claim if result is some(weights) {
+    @closest == :found(weights) or @adjustments.any(change => change.weights == weights)
+  }
+
+  given = recipe.weights()
+  var nearest: List<Weight>? = if @closest is :found(weights) { weights } else { none }
+  for change in @adjustments {
+    if nearest is some(best)
+        and gap_in_shares(given, best).compare(gap_in_shares(given, change.weights)) <= 0 {
+      continue
+    }
+
+    nearest = change.weights
+  }
+
+  nearest
 }
 
 // All that a recipe needs in order to get a verdict.

@@ -119,7 +119,7 @@ data Tile { title: Text, weights: List<Weight> }
 
 fn suggestions(recipe: Recipe, batch: Batch, assessment: Assessment) -> Text {
   var tiles = List<Tile>()
-  if assessment.closest is :found(weights) {
+  if assessment.nearest_suggestion(recipe) is some(weights) {
     tiles.push(Tile { title: "the closest found to the recipe", weights })
   }
 
