@@ -42,6 +42,7 @@
   that from the recipe as rounded to the step. The report's first tile is the search's batch, or an
   adjustment if one is closer to the exact recipe.
 - The search for the closest batch makes up to 2,000 tries at rounding a first answer and 2,000 at a
-  closer one, and then gives the best that it has. Where the limits are about as narrow as one step's
-  effect it may have none, and says that one may exist. It says the same if its solver ever stalls.
+  closer one, and then gives the best that it has. With a long list of materials it stops sooner,
+  after a fixed amount of arithmetic. Where the limits are about as narrow as one step's effect it
+  may have none, and says that one may exist. It says the same if its solver ever stalls.
 - An adjustment of one ingredient is left out if 1,000 further steps give no rounding that passes.

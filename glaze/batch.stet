@@ -152,12 +152,13 @@ pub type Closest =
   | found(weights: List<Weight>)
   | no_mixture  // These materials can't meet the limits in any proportions.
   | too_coarse  // Some mixture passes, but none that's in this batch's steps.
-  | gave_up     // The search ran out of tries before it found a batch or ruled them all out.
+  | gave_up     // The search stopped before it found a batch or ruled them all out.
 
 pub const default_max_tries = 2_000
 
 // Returns the passing batch that moves the least weight between ingredients, counting from the
-// recipe as it's plainly rounded. If the tries run out, it's the closest that was found by then.
+// recipe as it's plainly rounded. If the search stops early, it's the closest that was found by
+// then.
 pub fn closest(
   judge: Judge,
   weights: [Weight],

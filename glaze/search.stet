@@ -24,9 +24,18 @@ pub fn is_possible(limits: [Constraint], ingredients: Size) -> Bool {
   false
 }
 
-// Moves as few steps as it can between ingredients. If it runs out of tries, it returns the best
-// that it has found.
-pub fn nearest(limits: [Constraint], start: [Int], max_tries: Size) -> Outcome {
+// A try costs more as a recipe grows, so the solver's work is limited too. With a handful of
+// limits, this is about ten seconds. A tenth of it loses batches that take a long search to find.
+const default_max_work = 50_000_000
+
+// Moves as few steps as it can between ingredients. If it runs out of tries or work, it returns the
+// best that it has found.
+pub fn nearest(
+  limits: [Constraint],
+  start: [Int],
+  max_tries: Size,
+  max_work: Size = default_max_work,
+) -> Outcome {
   claim if succeeds and result is :ruled_out {
     every steps: List<Int> { not is_answer(steps, limits, start) }
   }
@@ -43,6 +52,7 @@ pub fn nearest(limits: [Constraint], start: [Int], max_tries: Size) -> Outcome {
   for _ in 0..max_tries {
     invariant best is not none or holds_every_answer(pending, limits, start)
 
+    if program.work > max_work { break }
     next = pending.pop() else break
     change_region(edit program, region, next)
     region = next

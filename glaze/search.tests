@@ -70,3 +70,8 @@ test "rounding with margins stops when its tries run out" {
   expect round_with_margins(program, limits, start, 1) is none
   expect round_with_margins(program, limits, start, 2) == [3, 6]
 }
+
+test "running out of work rules nothing out, and keeps the answer that was found" {
+  expect nearest(constraints_of(half), [1, 2, 4], 2_000, max_work: 0) == :gave_up
+  expect nearest(constraints_of(half), [1, 2, 5], 2_000, max_work: 0) is :found([4, _, _])
+}

@@ -15,6 +15,8 @@ pub type Program {
   denominator: Integer,
   basic: List<Int>,
   nonbasic: List<Int>,
+  // How many entries its pivots have worked out, which is where nearly all of the time goes.
+  pub readonly work: Int = 0,
 }
 
 pub fn Program.new(variables: Size, constraints: [Constraint]) -> Program {
@@ -120,6 +122,10 @@ fn Program.pivot(edit self, leaving: Int, entering: Int) {
     if at == leaving { continue }
     for column, entry in pivot_row {
       if column == entering { continue }
+
+      // Most rows bound a single ingredient, so most entries are 0, and stay so.
+      if row[column].is_zero() and (entry.is_zero() or row[entering].is_zero()) { continue }
+      @work += 1
       product = row[column].mul(pivot).sub(row[entering].mul(entry))
 
       // Each entry is a determinant of whole numbers, so this leaves no remainder.

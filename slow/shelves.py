@@ -1,0 +1,20 @@
+#!/usr/bin/env python3
+"""Does what test/shelf.py does, for shelves of many sizes and limits of any width.
+
+Run it as PROGRAM=$PWD/tmp/glaze slow/shelves.py. It takes about a minute.
+"""
+import os
+import sys
+import tempfile
+from pathlib import Path
+
+sys.path.insert(0, str(Path(__file__).resolve().parent.parent / "test"))
+from shelf import report, rng, save_studio
+
+with tempfile.TemporaryDirectory() as folder:
+    os.chdir(folder)
+    for size in (10, 20, 40, 80, 200):
+        save_studio(size, [rng.randint(30, 50), rng.randint(20, 40), rng.randint(10, 25), rng.randint(5, 15)])
+        assert "#1: the closest" in report("usual")
+        assert "#1: the closest" in report("narrow")
+        assert "outside the limits" in report("exact")
