@@ -63,6 +63,13 @@ pub fn Catalog.add_material(edit self, name: Str, take analysis: Analysis) fails
     @analysis(name) == if analysis.is_blank() { none } else { analysis }
   }
 
+  // No real analysis is taken for a placeholder.
+  claim if succeeds
+      and (analysis.loss_on_ignition == 100
+        or analysis.contents.any(content => content.percent > 0)) {
+    @analysis(name) == analysis
+  }
+
   claim every other: Text {
     name_key(other) == name_key(name) or @analysis(other) == (old self).analysis(other)
   }

@@ -12,6 +12,8 @@ pub type Bound = Number where it >= 0
 // How many of a Bound's smallest units make 1.
 pub const unity = 1_000_000
 
+claim every bound: Bound { (bound.units == unity) == (bound == 1) }
+
 // A limit on one oxide, or on the sum of several. Both ends are allowed.
 pub data Limit { oxides: List<Text>, min: Bound = 0, max: Bound? = none }
   where not oxides.is_empty(), min <= (max else min)
