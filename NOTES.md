@@ -7,6 +7,17 @@
   ingredients that both move within their ranges may take the glaze outside its limits.
 - **May an adjustment bring in a new material?** Only one that the recipe lists. To offer a
   material, list it with a weight of 0.
+- **Should a mistyped name be caught?** A row for "Cone10" starts a firing of its own, so a glaze can
+  pass "Cone 10" without that limit. The same goes for a recipe's ingredients. Names that differ only
+  in spaces and punctuation could be refused, but "Test 1-1" and "Test 11" may both be meant.
+- **Should an incomplete analysis prevent a verdict?** It doesn't: an ash that lists only 0.5% of iron
+  counts as that and nothing else. Requiring a total near 100 would catch it, but every material
+  would then need its LOI.
+- **Should a limit be refused if no material in the studio has its oxide?** It's judged at 0, which
+  suits a ban on lead. But if KNaO is given a molecular weight, and used in place of K2O+Na2O, any
+  glaze meets its maximum.
+- **Should a limit with no width be given some?** A min that equals its max is taken exactly. Unless
+  both are 0, a weighed batch almost never meets it, and the search usually gives up.
 
 ## Rules that always hold
 1. My glaze passes only if every one of my limits is met, and what's called high or low really is.
@@ -32,7 +43,8 @@
   suggestion may change them or leave them out.
 - Names match whatever their case, the kind or number of spaces between their words, and any
   characters that can't be seen. A name that differs in any other way is another name.
-- An oxide or a material that's listed twice is refused, as is a material that's twice in one recipe.
+- An oxide or a material that's listed twice is refused. The files can't repeat a material in one
+  recipe or an oxide in one analysis either, but a library caller can, and the amounts are added.
 - Files are UTF-8, with commas between cells and a point in numbers. A number with more than six
   decimal places, or above about 9.2 trillion, is refused and never rounded. A mistake in any row
   stops the whole run.
