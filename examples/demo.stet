@@ -8,7 +8,11 @@ fn main() {
   var shelf = Catalog()
   shelf.add_oxide(Oxide { name: "CaO", molecular_weight: 56.08, is_flux: true })
   shelf.add_oxide(Oxide { name: "SiO2", molecular_weight: 60.08, is_flux: false })
-  shelf.add_material("Whiting", Analysis { contents: [Content { oxide: "CaO", percent: 56.08 }] })
+  shelf.add_material("Whiting", Analysis {
+    contents: [Content { oxide: "CaO", percent: 56.08 }],
+    loss_on_ignition: 43.92,
+  })
+
   shelf.add_material("Silica", Analysis { contents: [Content { oxide: "SiO2", percent: 100 }] })
 
   recipe = Recipe {

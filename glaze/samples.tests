@@ -12,12 +12,13 @@ const oxides: List<(Text, MolecularWeight, Bool)> = [
   ("SiO2", 60.08, false),
 ]
 
-const materials: List<(Text, List<(Text, Percent)>)> = [
-  ("Feldspar", [("K2O", 10), ("Na2O", 3), ("CaO", 0.3), ("Al2O3", 17), ("SiO2", 68.5)]),
-  ("Silica", [("SiO2", 100), ("ZrO2", 0)]),
-  ("Whiting", [("CaO", 56.08)]),
-  ("Kaolin", [("Al2O3", 39.5), ("SiO2", 46.5)]),
-  ("Zircon", [("ZrO2", 67), ("SiO2", 33)]),
+// Each has a name, its oxides and its LOI.
+const materials: List<(Text, List<(Text, Percent)>, Percent)> = [
+  ("Feldspar", [("K2O", 10), ("Na2O", 3), ("CaO", 0.3), ("Al2O3", 17), ("SiO2", 68.5)], 0),
+  ("Silica", [("SiO2", 100), ("ZrO2", 0)], 0),
+  ("Whiting", [("CaO", 56.08)], 43.92),
+  ("Kaolin", [("Al2O3", 39.5), ("SiO2", 46.5)], 14),
+  ("Zircon", [("ZrO2", 67), ("SiO2", 33)], 0),
 ]
 
 pub const leach: List<Text> = ["Feldspar", "Silica", "Whiting", "Kaolin"]
@@ -28,9 +29,9 @@ pub fn sample_catalog() -> Catalog {
     sample.add_oxide(Oxide { name, molecular_weight, is_flux })
   }
 
-  for (name, percents) in materials {
+  for (name, percents, loss_on_ignition) in materials {
     contents = percents.map(((oxide, percent)) => Content { oxide, percent })
-    sample.add_material(name, Analysis { contents })
+    sample.add_material(name, Analysis { contents, loss_on_ignition })
   }
 
   sample

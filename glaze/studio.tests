@@ -123,7 +123,7 @@ fn Spelling.of(self, name: Str) -> Text {
 test "names that look alike are the same name, in every file" (ways: [Spelling; 13]) {
   studio = Studio.read(Files {
     oxides: "oxide,{ways[0].of("molecular weight")},flux\n{ways[1].of("CaO")},56.08,yes",
-    materials: "material,{ways[2].of("CaO")}\n{ways[3].of("Bone Ash")},56\nLime,100",
+    materials: "material,{ways[2].of("CaO")},LOI\n{ways[3].of("Bone Ash")},56,44\nLime,100,",
     recipes: """
       recipe,material,weight
       {ways[4].of("New Clear")},{ways[5].of("Bone Ash")},1

@@ -6,6 +6,7 @@ import os
 import random
 import re
 import subprocess
+from decimal import Decimal
 from fractions import Fraction
 
 FLUXES = {"Li2O": "29.8814", "Na2O": "61.9789", "K2O": "94.196", "MgO": "40.3044", "CaO": "56.0774"}
@@ -26,7 +27,13 @@ rng = random.Random(1)
 def make_analysis():
     analysis = {oxide: rng.uniform(0.1, 10) for oxide in rng.sample(list(OXIDES), 4)}
     analysis |= {"CaO": rng.uniform(0.1, 15), "Al2O3": rng.uniform(0, 25), "SiO2": rng.uniform(20, 70)}
-    return {oxide: f"{percent:.2f}" for oxide, percent in analysis.items()}
+    # These may add up to 150, so they're halved to leave room for an LOI.
+    return {oxide: Decimal(f"{percent:.2f}") / 2 for oxide, percent in analysis.items()}
+
+
+def make_loi(analysis):
+    """The totals vary, so a report would be wrong if an analysis were scaled to 100."""
+    return rng.randint(95, 105) - sum(analysis.values())
 
 
 def make_recipe(size):
@@ -46,8 +53,8 @@ def save_studio():
     os.mkdir("studio")
     save("oxides", [["oxide", "molecular weight", "flux"]]
          + [[name, weight, "yes" if name in FLUXES else "no"] for name, weight in OXIDES.items()])
-    save("materials", [["material", *OXIDES]]
-         + [[name, *map(analysis.get, OXIDES)] for name, analysis in MATERIALS.items()])
+    save("materials", [["material", *OXIDES, "LOI"]]
+         + [[name, *map(analysis.get, OXIDES), make_loi(analysis)] for name, analysis in MATERIALS.items()])
     save("recipes", [["recipe", "material", "weight"]]
          + [[at, *line] for at, recipe in enumerate(RECIPES) for line in recipe.items()])
     save("limits", [["firing", "oxide", "min", "max"]]

@@ -46,8 +46,9 @@ def save_studio(shelf_size, weights):
         }
     save("oxides", [["oxide", "molecular weight", "flux"]]
          + [[name, weight, "no" if name in OTHERS else "yes"] for name, weight in OXIDES.items()])
-    save("materials", [["material", *OXIDES]]
-         + [[name, *map(analysis.get, OXIDES)] for name, analysis in shelf.items()])
+    save("materials", [["material", *OXIDES, "LOI"]]
+         + [[name, *map(analysis.get, OXIDES), f"{100 - sum(map(float, analysis.values())):.2f}"]
+            for name, analysis in shelf.items()])
     save("recipes", [["recipe", "material", "weight"]]
          + [["Clear", name, weight] for name, weight in zip(shelf, weights + [0] * shelf_size)])
     save("limits", [["firing", "oxide", "min", "max"]]
