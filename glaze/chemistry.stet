@@ -2,13 +2,24 @@
 // definitions, which never run, so they mustn't share any arithmetic with it.
 pub module
 
-import ./catalog { Catalog, Content, Oxide, Weight }
+import ./catalog { Analysis, Catalog, Content, Oxide, Weight }
 
 pub data Chemistry { catalog: Catalog, materials: List<Text> }
 
 // Whether every material has an analysis.
 pub spec fn Chemistry.is_analyzed(self) -> Bool {
   every material in @materials { @catalog.analysis(material) is not none }
+}
+
+// Whether each of the materials' analyses accounts for about all of its weight.
+pub spec fn Chemistry.has_complete_analyses(self) -> Bool {
+  every material in @materials {
+    if @catalog.analysis(material) is some(analysis) { adds_up(analysis) }
+  }
+}
+
+pub spec fn adds_up(analysis: Analysis) -> Bool {
+  95 <= analysis.contents.sum(content => content.percent) + analysis.loss_on_ignition <= 105
 }
 
 // Whether every oxide that a material supplies has a molecular weight.

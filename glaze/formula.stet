@@ -54,6 +54,8 @@ pub type Blend {
   common_multiple: Integer,
 }
   claim @materials == @chemistry.materials
+  // Every verdict, range and suggestion starts from a Blend, so this covers them all.
+  claim @chemistry.has_complete_analyses()
   claim are_supplies(@supplies, @chemistry)
   claim @oxides == @chemistry.oxides()
   claim @common_multiple.value() == @chemistry.scale()
@@ -75,7 +77,10 @@ pub fn Blend.new(catalog: Catalog, materials: [Text]) -> Blend fails Problem {
 
   claim never panics
   claim if materials.any(material => catalog.analysis(material) is none) { fails :no_analysis(_) }
-  claim succeeds == (chemistry.is_analyzed() and chemistry.has_molecular_weights())
+  claim succeeds
+    == (chemistry.is_analyzed()
+      and chemistry.has_complete_analyses()
+      and chemistry.has_molecular_weights())
   claim if succeeds {
     result.materials == materials and identical(result.chemistry, chemistry)
   }

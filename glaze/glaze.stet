@@ -77,6 +77,7 @@ pub spec fn can_be_judged(chemistry: Chemistry, weights: [Weight], limits: [Limi
   require weights.size == chemistry.materials.size
 
   chemistry.is_analyzed()
+    and chemistry.has_complete_analyses()
     and chemistry.has_molecular_weights()
     and are_usable(limits, chemistry.catalog)
     and chemistry.moles(:fluxes, weights) > 0
