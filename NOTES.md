@@ -10,9 +10,6 @@
 - **Should a mistyped name be caught?** A row for "Cone10" starts a firing of its own, so a glaze can
   pass "Cone 10" without that limit. The same goes for a recipe's ingredients. Names that differ only
   in spaces and punctuation could be refused, but "Test 1-1" and "Test 11" may both be meant.
-- **Should an incomplete analysis prevent a verdict?** It doesn't: an ash that lists only 0.5% of iron
-  counts as that and nothing else. Requiring a total near 100 would catch it, but every material
-  would then need its LOI.
 - **Should a limit be refused if no material in the studio has its oxide?** It's judged at 0, which
   suits a ban on lead. But if KNaO is given a molecular weight, and used in place of K2O+Na2O, any
   glaze meets its maximum.
@@ -22,23 +19,27 @@
 ## Rules that always hold
 1. My glaze passes only if every one of my limits is met, and what's called high or low really is.
 2. Scaling the whole batch never changes the verdict.
-3. If a material has no analysis, I get no verdict.
+3. If a material has no analysis, or one whose oxides and LOI add up to under 95 or over 105, I get
+   no verdict, range or suggestion for a recipe that lists it.
 4. Every weight in an ingredient's range passes, and no weight outside it does.
 5. Suggested weights add up exactly to my batch size.
 6. Suggested weights still pass after they're rounded for my scale.
 7. No result ever tells me that a glaze is food safe.
 8. Every proportion is the one that my analyses and molecular weights give.
-9. If I've supplied every analysis and molecular weight, some flux and a limit, I get a verdict.
+9. If each of my recipe's materials has an analysis that adds up to between 95 and 105, and I've
+   supplied every molecular weight, some flux and a limit, I get a verdict.
 10. A tile with "more" of an ingredient has a larger share of it, and one with "less" a smaller share.
 11. I'm told that no mixture or no batch passes only if none does.
 
 ## Other rules
 - A proportion that lies exactly on a limit passes. An oxide with no limit isn't judged, and one
   that no material supplies counts as 0.
-- An analysis is used as written, whatever it adds up to. A blank cell is 0. A row with no oxide
-  above 0 is no analysis, unless its LOI is 100, as a gum's is.
+- A blank cell in an analysis is 0. A row with no oxide above 0 is no analysis, unless its LOI is
+  100, as a gum's is.
 - A material without an analysis prevents a verdict even at a weight of 0. So do a recipe with no
   flux, an empty list of limits, and a supplied or limited oxide with no molecular weight.
+- A refusal gives one reason. A missing analysis comes first, and then an analysis that doesn't add
+  up. That one names each such material once, in the recipe's order, with its exact total.
 - Colorants and other additions are ordinary ingredients. They count toward the batch size, and a
   suggestion may change them or leave them out.
 - Names match whatever their case, the kind or number of spaces between their words, and any

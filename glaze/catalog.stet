@@ -30,6 +30,16 @@ pub fn Analysis.is_blank(self) -> Bool {
   @contents.all(content => content.percent == 0) and @loss_on_ignition < 100
 }
 
+// What the oxides and the LOI add up to, in millionths of a percent.
+pub fn Analysis.total_millionths(self) -> i128 {
+  claim result == (@contents.sum(content => content.percent) + @loss_on_ignition).units
+
+  @contents.sum(content => i128(content.percent.units)) + @loss_on_ignition.units
+}
+
+// A total that's far from 100% means that something was left out or mistyped.
+pub fn Analysis.is_complete(self) -> Bool { 95_000_000 <= @total_millionths() <= 105_000_000 }
+
 pub data Duplicate { name: Text }
 
 pub type Catalog { oxides: Map<Text, Oxide>, analyses: Map<Text, Analysis> }

@@ -3,13 +3,16 @@
 pub module
 
 import big { Integer }
+import decimal
 import ./catalog { Catalog, Content, Oxide, Percent, Weight }
 import ./chemistry { Chemistry, Group, contents_of, product_of_weights }
 import ./linear { Linear, floor_quotient }
+import ./names { name_key }
 
 // Why a recipe gets no verdict.
 pub type Problem =
   | no_analysis(materials: List<Text>)
+  | incomplete_analysis(totals: List<Total>)
   | no_molecular_weight(oxide: Text)
   | no_flux
   | no_limits
@@ -18,10 +21,23 @@ Problem is Shown {
   fn text(self) -> Text {
     match self {
       :no_analysis(materials) => "there is no analysis of {materials.join(" or ")}"
+      :incomplete_analysis(totals) => {
+        listed = totals.map(total => total.text()).join(", ")
+        "an analysis must add up to between 95% and 105% with its LOI: {listed}"
+      }
       :no_molecular_weight(oxide) => "there is no molecular weight for {oxide}"
       :no_flux => "the recipe has no flux to measure its oxides against"
       :no_limits => "there are no limits to judge the recipe by"
     }
+  }
+}
+
+// What a material's analysis adds up to, in millionths of a percent.
+pub data Total { material: Text, millionths: i128 }
+
+Total is Shown {
+  fn text(self) -> Text {
+    "{@material} has {decimal.text(@millionths, 6).without_trailing_zeros()}%"
   }
 }
 
@@ -77,6 +93,10 @@ pub fn Blend.new(catalog: Catalog, materials: [Text]) -> Blend fails Problem {
 
   claim never panics
   claim if materials.any(material => catalog.analysis(material) is none) { fails :no_analysis(_) }
+  claim if chemistry.is_analyzed() and not chemistry.has_complete_analyses() {
+    fails :incomplete_analysis(_)
+  }
+
   claim succeeds
     == (chemistry.is_analyzed()
       and chemistry.has_complete_analyses()
@@ -87,6 +107,9 @@ pub fn Blend.new(catalog: Catalog, materials: [Text]) -> Blend fails Problem {
 
   unknown = materials.filter(material => catalog.analysis(material) is none)
   if not unknown.is_empty() { fail :no_analysis(unknown) }
+
+  incomplete = incomplete_totals(catalog, materials)
+  if not incomplete.is_empty() { fail :incomplete_analysis(incomplete) }
 
   var supplies = List<List<Supply>>()
   for at, material in materials {
@@ -107,6 +130,24 @@ pub fn Blend.new(catalog: Catalog, materials: [Text]) -> Blend fails Problem {
   }
 
   Blend { materials, chemistry: proof_only(chemistry), supplies, oxides, common_multiple }
+}
+
+// Names each material once, in order, even if a library caller lists it twice.
+fn incomplete_totals(catalog: Catalog, materials: [Text]) -> List<Total> {
+  claim result.is_empty() == Chemistry { catalog, materials }.has_complete_analyses()
+
+  var totals = Map<Text, Total>()
+  for at, material in materials {
+    invariant totals.is_empty()
+      == Chemistry { catalog, materials: materials[..at] }.has_complete_analyses()
+
+    if catalog.analysis(material) is some(analysis) and not analysis.is_complete() {
+      total = Total { material, millionths: analysis.total_millionths() }
+      _ = totals.get_or_insert(name_key(material), total)
+    }
+  }
+
+  totals.values()
 }
 
 fn supplied_oxides(

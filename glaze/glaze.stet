@@ -93,6 +93,10 @@ pub fn assess(catalog: Catalog, recipe: Recipe, limits: [Limit], batch: Batch) -
     fails :no_analysis(_)
   }
 
+  claim if chemistry.is_analyzed() and not chemistry.has_complete_analyses() {
+    fails :incomplete_analysis(_)
+  }
+
   claim succeeds == can_be_judged(chemistry, given, limits)
   claim if succeeds { is_formula(result.formula, chemistry, given) }
   claim if succeeds { result.verdict.is_right(limits, chemistry, given) }

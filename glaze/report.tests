@@ -1,3 +1,4 @@
+import ./formula { Total }
 import ./glaze { Ingredient, assess }
 import ./limits { Limit }
 import ./samples { cone_10, leach, sample_catalog }
@@ -81,6 +82,7 @@ test "neither a dead end nor a refusal speaks of food or safety" {
   recipe = Recipe { name: "Lime", ingredients: [] }
   problems: List<Problem> = [
     :no_analysis(["Ash"]),
+    :incomplete_analysis([Total { material: "Ash", millionths: 500_000 }]),
     :no_molecular_weight("PbO"),
     :no_flux,
     :no_limits,
