@@ -144,3 +144,32 @@ test "a mistyped percent prevents a verdict, but a missing analysis comes first"
       == (3, ["Ash at Cone 10: no verdict, because there is no analysis of Wood Ash"])
   })
 }
+
+test "a missing space in a firing's name is a mistake, whichever is asked about" with scenarios {
+  firing = each("Cone 10", "Cone 6", "Cone10")
+  with_tool(() => {
+    mistyped = limit_rows.replace("Cone 10,Al", "Cone10,Al").replace("Cone 10,Si", "Cone10,Si")
+    write_file("studio/limits.csv", mistyped)
+    expect run_command("studio '{firing}' 'new clear'")
+      == refusal("limits.csv, line 8: Cone10 and Cone 10 differ only in spaces")
+  })
+}
+
+test "a missing space in a recipe's name is a mistake, whichever is asked about" with scenarios {
+  recipe = each("New Clear", "Clear")
+  with_tool(() => {
+    write_file("studio/recipes.csv", recipe_rows.replace("New Clear,Silica", "newclear,Silica"))
+    expect run_command("studio 'cone 10' '{recipe}'")
+      == refusal("recipes.csv, line 7: newclear and New Clear differ only in spaces")
+  })
+}
+
+test "names that differ in more than spaces stay separate" with scenarios {
+  with_tool(() => {
+    renamed = recipe_rows.replace("New Clear", "Test 11").replace("Clear", "Test 1-1")
+    write_file("studio/recipes.csv", renamed)
+    write_file("studio/limits.csv", "{limit_rows}Cone 06,SiO2,1.5,2.5\n")
+    expect headlines("studio 'cone 10' 'test 1-1' 'test 11'")
+      == (1, ["Test 1-1 at Cone 10: within the limits", "Test 11 at Cone 10: outside the limits"])
+  })
+}
