@@ -153,3 +153,62 @@ test "a name that can't be seen is blank" (unseen: Unseen) {
   expect mistake_in(Files { ..sample, materials: "material,{unseen.typed}\nSilica,100" })
     == "materials.csv, line 2: column 2 has no heading"
 }
+
+// Names that differ in more than spaces, each in three pieces.
+table Meant | first: Str | second: Str | third: Str {
+  cone_6    | "Co"       | "ne"        | "6"
+  cone_06   | "Cone"     | "0"         | "6"
+  cone_0_6  | "Cone"     | "0"         | "-6"
+}
+
+data Typed { meant: Meant, gaps: [Gap?; 2], unseen: Unseen, in_capitals: Bool }
+type TypedNames = List<Typed> where it.size <= 6
+
+fn Typed.written(self) -> Text {
+  (a, b) = (@gaps[0]?.typed else "", @gaps[1]?.typed else "")
+  name = "{@meant.first}{a}{@unseen.typed}{@meant.second}{b}{@meant.third}"
+  if @in_capitals { name.upper_ascii() } else { name }
+}
+
+fn Typed.is_spaced_like(self, other: Typed) -> Bool {
+  @gaps.map(gap => gap is none) == other.gaps.map(gap => gap is none)
+}
+
+test "however a name is spaced, it keeps all its rows or the file is refused" (names: TypedNames) {
+  in_limits = each(true, false)
+  var files = Files { ..sample, limits: "firing,oxide,min,max\nRaku,SiO2,2,\n" }
+  for at, name in names {
+    if in_limits {
+      files.limits.add("{name.written()},CaO,{at},\n")
+    } else {
+      files.recipes.add("{name.written()},Frit {at},1\n")
+    }
+  }
+
+  for at, name in names {
+    first = names.first_where(other => other.meant == name.meant) else panic("it's in the list")
+    if not name.is_spaced_like(first) {
+      file: Str = if in_limits { "limits.csv" } else { "recipes.csv" }
+      expect mistake_in(files)
+        == "{file}, line {at + 3}: {name.written()} and {first.written()} differ only in spaces"
+      return
+    }
+  }
+
+  studio = Studio.read(files)
+  for name in names {
+    kept = if in_limits {
+      studio.firing(name.written())?.limits.size
+    } else {
+      studio.recipe(name.written())?.ingredients.size
+    }
+
+    expect kept == names.count(other => other.meant == name.meant)
+  }
+}
+
+test "spaces still count in a name that's asked for, and between a recipe and a firing" {
+  studio = Studio.read(Files { ..sample, recipes: sample.recipes + "Cone6,Whiting,1" })
+  expect studio.recipe("Cone6") is not none and studio.recipe("Cone 6") is none
+  expect studio.firing("Cone 6") is not none and studio.firing("Cone6") is none
+}
