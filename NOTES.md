@@ -7,9 +7,6 @@
   ingredients that both move within their ranges may take the glaze outside its limits.
 - **May an adjustment bring in a new material?** Only one that the recipe lists. To offer a
   material, list it with a weight of 0.
-- **Should a mistyped name be caught?** A row for "Cone10" starts a firing of its own, so a glaze can
-  pass "Cone 10" without that limit. The same goes for a recipe's ingredients. Names that differ only
-  in spaces and punctuation could be refused, but "Test 1-1" and "Test 11" may both be meant.
 - **Should a limit be refused if no material in the studio has its oxide?** It's judged at 0, which
   suits a ban on lead. But if KNaO is given a molecular weight, and used in place of K2O+Na2O, any
   glaze meets its maximum.
@@ -30,6 +27,7 @@
    supplied every molecular weight, some flux and a limit, I get a verdict.
 10. A tile with "more" of an ingredient has a larger share of it, and one with "less" a smaller share.
 11. I'm told that no mixture or no batch passes only if none does.
+12. A missing or extra space in one row's name never silently drops a limit or an ingredient.
 
 ## Other rules
 - A proportion that lies exactly on a limit passes. An oxide with no limit isn't judged, and one
@@ -44,6 +42,8 @@
   suggestion may change them or leave them out.
 - Names match whatever their case, the kind or number of spaces between their words, and any
   characters that can't be seen. A name that differs in any other way is another name.
+- Two firings, or two recipes, that would match only with all their spaces removed are a mistake,
+  whichever I ask about. I'm given the file, the first line with the later spelling, and both spellings.
 - An oxide or a material that's listed twice is refused. The files can't repeat a material in one
   recipe or an oxide in one analysis either, but a library caller can, and the amounts are added.
 - Files are UTF-8, with commas between cells and a point in numbers. A number with more than six

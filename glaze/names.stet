@@ -12,3 +12,6 @@ pub fn name_key(name: Str) -> Text {
 
   unicode.name_key(words(visible).join(" "))
 }
+
+// Names have the same spaceless key if they would match with all their spaces removed.
+pub fn spaceless_key(name: Str) -> Text { name_key(words(name).join("")) }

@@ -5,7 +5,7 @@ import unicode
 import ./catalog { Analysis, Catalog, Content, MolecularWeight, Oxide, Percent }
 import ./glaze { Ingredient, Recipe }
 import ./limits { Limit }
-import ./names { name_key }
+import ./names { name_key, spaceless_key }
 import ./sheet { Mistake, Row, each_row }
 
 pub data Files { oxides: Text, materials: Text, recipes: Text, limits: Text }
@@ -21,6 +21,7 @@ pub type Studio {
 
 pub fn Studio.read(files: Files) -> Studio fails Mistake {
   var studio = Studio { catalog: Catalog(), recipes: Map(), firings: Map() }
+  var recipe_names = Spellings {}, firing_names = Spellings {}
   each_row(
     "oxides.csv",
     files.oxides,
@@ -32,13 +33,13 @@ pub fn Studio.read(files: Files) -> Studio fails Mistake {
     "recipes.csv",
     files.recipes,
     ["recipe", "material", "weight"],
-    row => studio.add_ingredient(row),
+    row => studio.add_ingredient(recipe_names.read(row, "recipe"), row),
   )
   each_row(
     "limits.csv",
     files.limits,
     ["firing", "oxide", "min", "max"],
-    row => studio.add_limit(row),
+    row => studio.add_limit(firing_names.read(row, "firing"), row),
   )
   studio
 }
@@ -81,8 +82,22 @@ fn Studio.add_material(edit self, row: Row) {
   }
 }
 
-fn Studio.add_ingredient(edit self, row: Row) {
-  name = row.text("recipe")
+// How each name in a column was first written, by its spaceless key.
+type Spellings { first: Map<Text, Text> = Map() }
+
+// Refuses a name that differs from an earlier one only in spaces. Its row would otherwise start a
+// recipe or a firing of its own, and be missing from the one that was meant.
+fn Spellings.read(edit self, row: Row, column: Str) -> Text {
+  name = row.text(column)
+  earlier = @first.get_or_insert(spaceless_key(name), name)
+  if name_key(name) != name_key(earlier) {
+    fail row.mistake("{name} and {earlier} differ only in spaces")
+  }
+
+  name
+}
+
+fn Studio.add_ingredient(edit self, name: Str, row: Row) {
   material = row.text("material")
   edit recipe = @recipes.get_or_insert(name_key(name), Recipe { name, ingredients: [] })
 
@@ -94,8 +109,7 @@ fn Studio.add_ingredient(edit self, row: Row) {
   recipe.ingredients.push(Ingredient { material, weight: row.number("weight") })
 }
 
-fn Studio.add_limit(edit self, row: Row) {
-  name = row.text("firing")
+fn Studio.add_limit(edit self, name: Str, row: Row) {
   oxides = row.text("oxide").split('+').map(oxide => copy unicode.trim(oxide))
   if oxides.has("") or Set.of(oxides.map(oxide => name_key(oxide))).size < oxides.size {
     fail row.mistake("a sum must name different oxides, as in K2O+Na2O")

@@ -133,7 +133,7 @@ test "names that look alike are the same name, in every file" (ways: [Spelling; 
     limits: """
       firing,oxide,min,max
       {ways[7].of("Cone 10")},{ways[8].of("CaO")},1,
-      Cone 1 0,CaO,3,
+      Cone 1-0,CaO,3,
       {ways[9].of("Cone 10")},CaO,2,
       """,
   })
