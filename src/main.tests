@@ -173,3 +173,16 @@ test "names that differ in more than spaces stay separate" with scenarios {
       == (1, ["Test 1-1 at Cone 10: within the limits", "Test 11 at Cone 10: outside the limits"])
   })
 }
+
+test "the advice is about the limit if it has no width, and otherwise the batch" with scenarios {
+  (most, advice) = each(
+    ("0.3", "The limit on K2O+Na2O has no width. Try moving its min and max apart."),
+    ("0.301", "Try a larger batch or a finer step."),
+  )
+  with_tool(() => {
+    write_file("studio/limits.csv", "{limit_rows}Exact,ZnO,0,0\nExact,K2O+Na2O,0.3,{most}\n")
+    ran = run_command("studio exact clear --step 25")
+    expect ran.exit_code == 1
+    expect ran.stdout.split_text("\n\n").get(4) == "No batch of 100 in steps of 25 passes. {advice}"
+  })
+}
