@@ -1,6 +1,7 @@
+import ./batch { Closest }
 import ./formula { Total }
 import ./glaze { Ingredient, assess }
-import ./limits { Limit }
+import ./limits { Bound, Limit }
 import ./samples { cone_10, leach, sample_catalog }
 
 fn report_on(silica: Weight, limit: Limit, step: Weight = 0.1) -> Text {
@@ -76,6 +77,37 @@ test "a search that gave up doesn't tell the potter to stop looking" {
   unsure = Assessment { ..assess(sample_catalog(), recipe, [glass], batch), closest: :gave_up }
   expect describe(recipe, "Cone 10", batch, unsure)
     .contains("No batch of 100 in steps of 1 was found, though one may exist.")
+}
+
+table Ends | least: Bound | most: Bound? | is_to_blame: Bool {
+  ban      | 0            | 0            | false
+  at_least | 0.3          | none         | false
+  sliver   | 0.3          | 0.300001     | false
+  exact    | 0.3          | 0.3          | true
+  trace    | 0.000001     | 0.000001     | true
+}
+
+test "a dead end blames the first limit with no width, unless it's a ban" (drawn: [Ends; 3]) {
+  names: List<Text> = ["SiO2", "K2O+Na2O", "CaO"]
+  limits = List.filled_by(3, at => Limit {
+    oxides: names[at].split('+').map(oxide => copy oxide),
+    min: drawn[at].least,
+    max: drawn[at].most,
+  })
+
+  expected: Text = if drawn.find_where(ends => ends.is_to_blame) is some(at) {
+    "The limit on {names[at]} has no width. Try moving its min and max apart."
+  } else {
+    "Try a larger batch or a finer step."
+  }
+
+  (closest, outcome) =
+    each((Closest.too_coarse, "passes"), (Closest.gave_up, "was found, though one may exist"))
+  recipe = Recipe { name: "Lime", ingredients: [Ingredient { material: "Whiting", weight: 1 }] }
+  batch = Batch { size: 100, step: 1 }
+  stuck = Assessment { ..assess(sample_catalog(), recipe, limits, batch), closest }
+  expect describe(recipe, "Cone 10", batch, stuck).split_text("\n\n").get(4)
+    == "No batch of 100 in steps of 1 {outcome}. {expected}"
 }
 
 test "neither a dead end nor a refusal speaks of food or safety" {
