@@ -10,8 +10,6 @@
 - **Should a limit be refused if no material in the studio has its oxide?** It's judged at 0, which
   suits a ban on lead. But if KNaO is given a molecular weight, and used in place of K2O+Na2O, any
   glaze meets its maximum.
-- **Should a limit with no width be given some?** A min that equals its max is taken exactly. Unless
-  both are 0, a weighed batch almost never meets it, and the search usually gives up.
 
 ## Rules that always hold
 1. My glaze passes only if every one of my limits is met, and what's called high or low really is.
@@ -58,4 +56,6 @@
   closer one, and then gives the best that it has. With a long list of materials it stops sooner,
   after a fixed amount of arithmetic. Where the limits are about as narrow as one step's effect it
   may have none, and says that one may exist. It says the same if its solver ever stalls.
+- A limit whose min equals its max is taken exactly. If one is above 0, a report that would advise a
+  larger batch or a finer step instead names the first such limit, and advises widening it.
 - An adjustment of one ingredient is left out if 1,000 further steps give no rounding that passes.

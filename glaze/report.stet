@@ -9,7 +9,7 @@ import ./catalog { Number, Weight }
 import ./formula { Places, Problem, Term }
 import ./glaze { Assessment, Recipe }
 import ./leeway { Range, includes }
-import ./limits { Finding }
+import ./limits { Finding, Limit }
 
 pub const caution: Str =
   "These limits say nothing about food safety. That takes laboratory tests of fired ware.\n"
@@ -133,14 +133,23 @@ fn suggestions(recipe: Recipe, batch: Batch, assessment: Assessment) -> Text {
     return "Batches of {size} that pass, to try on a test tile:\n{tiles_table(recipe, batch, tiles)}"
   }
 
+  advice = advice_on(assessment.verdict.findings.map(finding => finding.limit))
   match assessment.closest {
     :no_mixture =>
       "No mixture of these materials passes. Offer another by listing it with a weight of 0.\n"
-    :too_coarse => "No batch of {size} passes. Try a larger batch or a finer step.\n"
-    :gave_up =>
-      "No batch of {size} was found, though one may exist. Try a larger batch or a finer step.\n"
+    :too_coarse => "No batch of {size} passes. {advice}\n"
+    :gave_up => "No batch of {size} was found, though one may exist. {advice}\n"
     :found(_) => panic("that would be a tile")
   }
+}
+
+// A weighed batch of any size almost never meets a limit with no width. A ban is different, since
+// leaving a material out meets it exactly.
+fn advice_on(limits: [Limit]) -> Text {
+  exact = limits.first_where(limit => limit.min > 0 and limit.max == limit.min)
+    else return "Try a larger batch or a finer step."
+  name = replace_control_chars(exact.name())
+  "The limit on {name} has no width. Try moving its min and max apart."
 }
 
 fn tiles_table(recipe: Recipe, batch: Batch, tiles: [Tile]) -> Text {

@@ -110,6 +110,10 @@ test "a dead end blames the first limit with no width, unless it's a ban" (drawn
     == "No batch of 100 in steps of 1 {outcome}. {expected}"
 }
 
+test "an oxide's name can't put a control character in the advice" {
+  expect not advice_on([Limit { oxides: ["Ca\u{1b}O"], min: 1, max: 1 }]).contains("\u{1b}")
+}
+
 test "neither a dead end nor a refusal speaks of food or safety" {
   recipe = Recipe { name: "Lime", ingredients: [] }
   problems: List<Problem> = [
