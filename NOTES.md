@@ -1,15 +1,7 @@
 # Notes
 
 ## Open questions
-- **Which oxides are fluxes?** Potters disagree about boron, iron and the colorants. So the potter
-  says, beside each molecular weight, and no chemistry is built in.
-- **What stays fixed in an ingredient's permissible range?** The weights of all the others. Two
-  ingredients that both move within their ranges may take the glaze outside its limits.
-- **May an adjustment bring in a new material?** Only one that the recipe lists. To offer a
-  material, list it with a weight of 0.
-- **Should a limit be refused if no material in the studio has its oxide?** It's judged at 0, which
-  suits a ban on lead. But if KNaO is given a molecular weight, and used in place of K2O+Na2O, any
-  glaze meets its maximum.
+None.
 
 ## Rules that always hold
 1. My glaze passes only if every one of my limits is met, and what's called high or low really is.
@@ -28,6 +20,10 @@
 12. A missing or extra space in one row's name never silently drops a limit or an ingredient.
 
 ## Other rules
+- I say which oxides are fluxes, beside their molecular weights. No chemistry is built in.
+- An ingredient's range holds the other weights fixed. Two ingredients that both move within their
+  ranges may take the glaze outside its limits.
+- Suggestions use only the materials that the recipe lists.
 - A proportion that lies exactly on a limit passes. An oxide with no limit isn't judged, and one
   that no material supplies counts as 0.
 - A blank cell in an analysis is 0. A row with no oxide above 0 is no analysis, unless its LOI is
