@@ -7,7 +7,7 @@ None.
 1. My glaze passes only if every one of my limits is met, and what's called high or low really is.
 2. Scaling the whole batch never changes the verdict.
 3. If a material has no analysis, or one whose oxides and LOI add up to under 95 or over 105, I get
-   no verdict, range or suggestion for a recipe that lists it.
+   no verdict, range, suggestion or rework for a recipe that lists it.
 4. Every weight in an ingredient's range passes, and no weight outside it does.
 5. Suggested weights add up exactly to my batch size.
 6. Suggested weights still pass after they're rounded for my scale.
@@ -18,6 +18,11 @@ None.
 10. A tile with "more" of an ingredient has a larger share of it, and one with "less" a smaller share.
 11. I'm told that no mixture or no batch passes only if none does.
 12. A missing or extra space in one row's name never silently drops a limit or an ingredient.
+13. Unless I'm told that a closer batch may exist, no batch that could be the rework beats its
+    difference by more than 0.005.
+14. A rework has none of the old material, and exactly the kept weights. Rules 3, 5 to 9 and 11 hold
+    for it as they do for a suggestion.
+15. If the swap, scaled to my batch, could be the rework, then the rework's difference is no greater.
 
 ## Other rules
 - I say which oxides are fluxes, beside their molecular weights. No chemistry is built in.
@@ -55,3 +60,10 @@ None.
 - A limit whose min equals its max is taken exactly. If one is above 0, a report that would advise a
   larger batch or a finer step instead names the first such limit, and advises widening it.
 - An adjustment of one ingredient is left out if 1,000 further steps give no rounding that passes.
+- A rework's report spells a material as its recipe does, or else as materials.csv does.
+- Its table lists an oxide that's above 0 in some column, and shows 0.000 where a column lacks it.
+  "Nothing on offer supplies" names only oxides that are above 0 in the old glaze.
+- "Kept" names materials in the swap's order, including any that are kept at 0.
+- The kept weights are blamed when they rule out every batch, unless the search shows that none would
+  pass without them either.
+- A swap whose added weights come to more than about 9.2 trillion is a mistake in the input.
