@@ -11,9 +11,17 @@ import ./limits {
   Judge, Limit, Verdict, allows_what_meets, are_usable, meets, scaling_keeps_the_standings,
 }
 import ./linear { is_scaled }
+import ./names { name_key }
 
 pub data Ingredient { material: Text, weight: Weight }
 pub data Recipe { name: Text, ingredients: List<Ingredient> }
+
+pub fn Ingredient.is_called(self, name: Str) -> Bool { name_key(name) == name_key(@material) }
+
+// Returns the first, if the material is listed more than once.
+pub fn Recipe.ingredient(self, material: Str) -> Ingredient? {
+  @ingredients.first_where(ingredient => ingredient.is_called(material))
+}
 
 pub fn Recipe.materials(self) -> List<Text> {
   claim result.size == @ingredients.size

@@ -1,6 +1,7 @@
 // Materials that the library's tests share.
-import ./catalog { Analysis, Catalog, Content, MolecularWeight, Oxide, Percent }
+import ./catalog { Analysis, Catalog, Content, MolecularWeight, Oxide, Percent, Weight }
 import ./formula { Blend }
+import ./glaze { Ingredient, Recipe }
 import ./limits { Judge, Limit }
 
 const oxides: List<(Text, MolecularWeight, Bool)> = [
@@ -46,4 +47,10 @@ pub const cone_10: List<Limit> = [
 
 pub fn judge_for(names: [Text], chosen: [Limit]) -> Judge {
   Judge(sample_catalog(), Blend(sample_catalog(), names), chosen)
+}
+
+pub fn recipe_of(names: [Text], weights: [Weight]) -> Recipe {
+  ingredients =
+    List.filled_by(names.size, i => Ingredient { material: names[i], weight: weights[i] })
+  Recipe { name: "Test", ingredients }
 }
