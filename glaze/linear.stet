@@ -29,6 +29,10 @@ pub fn Linear.at(self, weights: [Weight]) -> Integer {
   total
 }
 
+internal fn Linear.times(self, factor: Integer) -> Linear {
+  Linear { rates: @rates.map(rate => rate.mul(factor)) }
+}
+
 // Whether `scaled` is `weights` times up / down, in every ingredient.
 pub spec fn is_scaled(weights: [Weight], scaled: [Weight], up: Int, down: Int) -> Bool {
   up > 0
