@@ -221,7 +221,7 @@ pub fn closest(
 }
 
 // Restates the limits for the search, which counts in steps.
-fn constraints_of(judge: Judge) -> List<Constraint> {
+internal fn constraints_of(judge: Judge) -> List<Constraint> {
   claim every weighing: Weighing {
     if weighing.is_exact() and judge.allows(weighing.weights) { are_met(result, weighing.steps) }
   }

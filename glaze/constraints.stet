@@ -167,6 +167,10 @@ pub fn rules_out_all(constraints: [Constraint], multipliers: [Integer], ingredie
 // Bounds on each ingredient's steps.
 pub data Region { fewest: List<Int>, most: List<Int> }
 
+pub fn Region.up_to(most: Int, ingredients: Size) -> Region {
+  Region { fewest: List.filled(ingredients, 0), most: List.filled(ingredients, most) }
+}
+
 pub spec fn Region.holds(self, steps: [Int]) -> Bool {
   @fewest.size == steps.size
     and @most.size == steps.size

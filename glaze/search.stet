@@ -40,17 +40,30 @@ pub fn nearest(
     every steps: List<Int> { not is_answer(steps, limits, start) }
   }
 
-  var region = Region {
-    fewest: List.filled(start.size, 0),
-    most: List.filled(start.size, start.sum()),
+  nearest_within(Region.up_to(start.sum(), start.size), limits, start, max_tries, max_work)
+}
+
+// The same, among just the steps in some bounds. `start` may be outside them.
+pub fn nearest_within(
+  bounds: Region,
+  limits: [Constraint],
+  start: [Int],
+  max_tries: Size,
+  max_work: Size = default_max_work,
+) -> Outcome {
+  claim if succeeds and result is :ruled_out {
+    every steps: List<Int> {
+      not (is_answer(steps, limits, start) and bounds.holds(steps))
+    }
   }
 
+  var region = bounds
   everywhere = with_total(limits, start)
   var program = program_for(everywhere, start, region)
   var pending: List<Region> = [region]
   var best = round_with_margins(copy program, limits, start, max_tries)
   for _ in 0..max_tries {
-    invariant best is not none or holds_every_answer(pending, limits, start)
+    invariant best is not none or holds_every_answer(pending, bounds, limits, start)
 
     if program.work > max_work { break }
     next = pending.pop() else break
@@ -84,9 +97,14 @@ pub spec fn is_answer(steps: [Int], limits: [Constraint], start: [Int]) -> Bool 
     and are_met(limits, steps)
 }
 
-spec fn holds_every_answer(regions: [Region], limits: [Constraint], start: [Int]) -> Bool {
+spec fn holds_every_answer(
+  regions: [Region],
+  bounds: Region,
+  limits: [Constraint],
+  start: [Int],
+) -> Bool {
   every steps: List<Int> {
-    if is_answer(steps, limits, start) {
+    if is_answer(steps, limits, start) and bounds.holds(steps) {
       any region in regions { region.holds(steps) }
     }
   }

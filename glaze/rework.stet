@@ -1,0 +1,129 @@
+// Gets an old glaze back, as nearly as its swap's materials and the potter's limits allow.
+pub module
+
+import decimal { split_by_weights }
+import ./batch { Batch, closest, constraints_of, default_max_tries }
+import ./catalog { Catalog, Oxide, Weight }
+import ./constraints { Region }
+import ./formula { Blend, Problem, Proportion, Term }
+import ./glaze { Ingredient }
+import ./limits { Judge, Limit, Verdict }
+import ./search
+import ./simplex { Stalled }
+import ./swap { Swap }
+import ./target { Target }
+
+// What's known of a mixture. Its difference is from the old recipe.
+pub data Profile { formula: List<Term>, verdict: Verdict, difference: Proportion }
+
+// The weights are in the order of the swap's ingredients.
+pub data Reworked { weights: List<Weight>, profile: Profile, closer_may_exist: Bool }
+
+// `no_mixture`, `too_coarse` and `gave_up` mean what they do in `batch.Closest`.
+pub type Outcome =
+  | found(Reworked)
+  | no_mixture
+  | too_coarse
+  | kept_weights  // No batch with the kept weights passes, though others may.
+  | gave_up
+
+pub data Rework {
+  original: Profile,
+  swapped: Profile,
+  outcome: Outcome,
+  kept: List<Text>,
+  unsupplied: List<Oxide>,  // The old glaze has these, and no material of the swap does.
+}
+
+// Ignores any material in `keep` that the swap doesn't list.
+pub fn rework(
+  catalog: Catalog,
+  swapped: Swap,
+  keep: [Text],
+  limits: [Limit],
+  batch: Batch,
+) -> Rework fails Problem {
+  given = swapped.original.weights()
+  old_blend = Blend(catalog, swapped.original.materials())
+  old_judge = Judge(catalog, old_blend, limits)
+  original = profile_of(old_blend, old_judge, Target(catalog, old_blend, given, old_blend), given)
+
+  weights = swapped.recipe.weights()
+  blend = Blend(catalog, swapped.recipe.materials())
+  judge = Judge(catalog, blend, limits)
+  target = Target(catalog, old_blend, given, blend)
+  plain = profile_of(blend, judge, target, weights)
+
+  ingredients = swapped.recipe.ingredients
+  are_kept = ingredients.map(ingredient => is_kept(catalog, ingredient, keep))
+  region = region_for(weights, are_kept, batch)
+  outcome: Outcome = match first_batch(judge, weights, region, batch) {
+    :found(steps) => {
+      found = batch.weigh(judge, steps) else panic("the search broke a limit")
+      profile = profile_of(blend, judge, target, found)
+      :found(Reworked { weights: found, profile, closer_may_exist: true })
+    }
+    :ruled_out => match closest(judge, weights, batch) {
+      :no_mixture => :no_mixture
+      :too_coarse => :too_coarse
+      :found(_) | :gave_up => if are_kept.has(true) { :kept_weights } else { :too_coarse }
+    }
+    :gave_up => :gave_up
+  }
+
+  Rework {
+    original,
+    swapped: plain,
+    outcome,
+    kept: ingredients.filter(item => is_kept(catalog, item, keep)).map(item => item.material),
+    unsupplied: unsupplied(original.formula, plain.formula),
+  }
+}
+
+fn profile_of(blend: Blend, judge: Judge, target: Target, weights: [Weight]) -> Profile
+    fails Problem {
+  Profile {
+    formula: blend.formula(weights),
+    verdict: judge.verdict(weights),
+    difference: target.difference(weights),
+  }
+}
+
+// Any amount of a material with no oxides gives the same formula, so the search mustn't choose it.
+fn is_kept(catalog: Catalog, ingredient: Ingredient, keep: [Text]) -> Bool {
+  analysis = catalog.analysis(ingredient.material) else panic("every material has an analysis")
+  analysis.contents.all(content => content.percent == 0)
+    or keep.any(name => ingredient.is_called(name))
+}
+
+fn region_for(weights: [Weight], are_kept: [Bool], batch: Batch) -> Region {
+  var region = Region.up_to(batch.step_count(), weights.size)
+  total = weights.sum(weight => i128(weight.units))
+  for at, weight in weights {
+    if not are_kept[at] { continue }
+    region.fewest[at] = kept_steps(weight, total, batch.step_count())
+    region.most[at] = region.fewest[at]
+  }
+
+  region
+}
+
+// The nearest number of steps to a weight's share, with halves rounded up. A trace isn't lost.
+fn kept_steps(weight: Weight, total: i128, step_count: Int) -> Int {
+  if weight == 0 { return 0 }
+  max(Int((i128(step_count) * weight.units + total / 2) / total), 1)
+}
+
+// Finds a batch in the region that passes. That's the swap itself, scaled, if it can be.
+fn first_batch(judge: Judge, weights: [Weight], region: Region, batch: Batch) -> search.Outcome {
+  start = split_by_weights(batch.step_count(), weights.map(weight => weight.units))
+    else panic("an ingredient weighs something")
+  search.nearest_within(region, constraints_of(judge), start, default_max_tries) catch Stalled(_) {
+    :gave_up
+  }
+}
+
+fn unsupplied(original: [Term], swapped: [Term]) -> List<Oxide> {
+  present = original.filter(term => term.proportion.moles.sign() > 0).map(term => term.oxide)
+  present.filter(oxide => swapped.all(term => term.oxide != oxide))
+}
