@@ -1,15 +1,17 @@
-// Writes assessments for the potter to read.
+// Writes assessments and reworks for the potter to read.
 pub module
 
 import decimal
 import printf { replace_control_chars }
 import unicode { Align, format_table }
-import ./batch { Batch }
-import ./catalog { Number, Weight }
+import ./batch { Batch, Closest }
+import ./catalog { Number, Oxide, Weight }
 import ./formula { Places, Problem, Term }
 import ./glaze { Assessment, Recipe }
 import ./leeway { Range, includes }
-import ./limits { Finding, Limit }
+import ./limits { Finding, Limit, Verdict }
+import ./rework { Profile, Rework }
+import ./swap { Swap }
 
 pub const caution: Str =
   "These limits say nothing about food safety. That takes laboratory tests of fired ware.\n"
@@ -128,13 +130,21 @@ fn suggestions(recipe: Recipe, batch: Batch, assessment: Assessment) -> Text {
     tiles.push(Tile { title, weights: change.weights })
   }
 
-  size = "{plain(batch.size)} in steps of {plain(batch.step)}"
-  if not tiles.is_empty() {
-    return "Batches of {size} that pass, to try on a test tile:\n{tiles_table(recipe, batch, tiles)}"
+  if tiles.is_empty() {
+    return dead_end(assessment.closest, batch, assessment.verdict)
   }
 
-  advice = advice_on(assessment.verdict.findings.map(finding => finding.limit))
-  match assessment.closest {
+  size = size_text(batch)
+  "Batches of {size} that pass, to try on a test tile:\n{tiles_table(recipe, batch, tiles)}"
+}
+
+fn size_text(batch: Batch) -> Text { "{plain(batch.size)} in steps of {plain(batch.step)}" }
+
+// Says why there's no batch to try.
+fn dead_end(closest: Closest, batch: Batch, verdict: Verdict) -> Text {
+  size = size_text(batch)
+  advice = advice_on(verdict.findings.map(finding => finding.limit))
+  match closest {
     :no_mixture =>
       "No mixture of these materials passes. Offer another by listing it with a weight of 0.\n"
     :too_coarse => "No batch of {size} passes. {advice}\n"
@@ -162,6 +172,101 @@ fn tiles_table(recipe: Recipe, batch: Batch, tiles: [Tile]) -> Text {
   var text = format_table(rows, [Align.left] + List.filled(tiles.size, Align.right))
   for at, tile in tiles { text.add("#{at + 1}: {replace_control_chars(tile.title)}\n") }
   text
+}
+
+pub fn describe_rework(swapped: Swap, firing: Str, batch: Batch, rework: Rework) -> Text {
+  claim result.ends_with(caution)
+
+  outcome: Str = if rework.outcome is :found(_) { "reworked" } else { "no rework" }
+  sections = [
+    headline(swapped.original, "{firing} without {swapped.replaced}", outcome),
+    weights_table(swapped, batch, rework),
+    oxides_table(rework),
+    batch_sentence(batch, rework) + notes(rework),
+  ]
+  "{sections.join("\n")}\n{caution}"
+}
+
+pub fn describe_swap_problem(swapped: Swap, firing: Str, problem: Problem) -> Text {
+  describe_problem(swapped.original, "{firing} without {swapped.replaced}", problem)
+}
+
+const column_titles: List<Text> = ["Old", "Swap", "Rework"]
+
+fn weights_table(swapped: Swap, batch: Batch, rework: Rework) -> Text {
+  var columns: List<Map<Text, Text>> = [
+    weight_cells(swapped.original),
+    weight_cells(swapped.recipe),
+  ]
+  if rework.outcome is :found(found) {
+    var cells = Map<Text, Text>()
+    for at, material in swapped.recipe.materials() {
+      cells[material] = fixed(found.weights[at], places_in(batch.step))
+    }
+
+    columns.push(cells)
+  }
+
+  var rows: List<List<Text>> = [["Ingredient"] + column_titles[..columns.size]]
+  for material in Set.of(swapped.original.materials() + swapped.recipe.materials()) {
+    rows.push([material] + columns.map(cells => cells.get(material) else "-"))
+  }
+
+  format_table(rows, [:left, :right, :right, :right])
+}
+
+fn weight_cells(recipe: Recipe) -> Map<Text, Text> {
+  Map.of(recipe.ingredients, ingredient => (ingredient.material, plain(ingredient.weight)))
+}
+
+fn oxides_table(rework: Rework) -> Text {
+  var columns: List<Profile> = [rework.original, rework.swapped]
+  if rework.outcome is :found(found) { columns.push(found.profile) }
+
+  var rows: List<List<Text>> = [["Oxide"] + column_titles[..columns.size]]
+  for oxide in rework.oxides {
+    if columns.all(column => not column.has(oxide)) { continue }
+    rows.push([oxide.name] + columns.map(column => proportion_text(column.formula, oxide)))
+  }
+
+  rows.push(["Difference"] + columns.map(column => column.difference.to_fixed(3)))
+  rows.push(["Limits"] + columns.map(column => standing_text(column.verdict)))
+  format_table(rows, [:left, :right, :right, :right])
+}
+
+fn proportion_text(terms: [Term], oxide: Oxide) -> Text {
+  found = terms.first_where(term => term.oxide == oxide) else return "0.000"
+  found.proportion.to_fixed(3)
+}
+
+fn standing_text(verdict: Verdict) -> Text {
+  if verdict.passes() { "within" } else { "outside" }
+}
+
+fn batch_sentence(batch: Batch, rework: Rework) -> Text {
+  size = size_text(batch)
+  match rework.outcome {
+    :found(_) =>
+      "The rework is a batch of {size}. It may fire differently, so try it on a test tile.\n"
+    :kept_weights => "No batch of {size} passes with the kept weights.\n"
+    :no_mixture => dead_end(:no_mixture, batch, rework.swapped.verdict)
+    :too_coarse => dead_end(:too_coarse, batch, rework.swapped.verdict)
+    :gave_up => dead_end(:gave_up, batch, rework.swapped.verdict)
+  }
+}
+
+fn notes(rework: Rework) -> Text {
+  var lines = List<Text>()
+  if not rework.kept.is_empty() { lines.push("Kept: {rework.kept.join(", ")}") }
+  if not rework.unsupplied.is_empty() {
+    lines.push("Nothing on offer supplies {rework.unsupplied.map(oxide => oxide.name).join(", ")}.")
+  }
+
+  if rework.outcome is :found(found) and found.closer_may_exist {
+    lines.push("A closer batch may exist.")
+  }
+
+  lines.map(line => replace_control_chars(line) + "\n").join("")
 }
 
 fn span(least: Number, most: Number?) -> Text {

@@ -1,8 +1,8 @@
-import ./batch { Closest }
+import ./catalog { Analysis, Content }
 import ./formula { Total }
 import ./glaze { Ingredient, assess }
 import ./limits { Bound, Limit }
-import ./samples { cone_10, leach, sample_catalog }
+import ./samples { cone_10, leach, recipe_of, sample_catalog }
 
 fn report_on(silica: Weight, limit: Limit, step: Weight = 0.1) -> Text {
   recipe = Recipe {
@@ -183,4 +183,57 @@ test "no tile is closer to the recipe than the first, whatever the search found"
   tiles = tiles_in(text)
   expect text.contains("#1: the closest found to the recipe")
   expect tiles.all(tile => weight_off(tiles[0], grams) <= weight_off(tile, grams))
+}
+
+fn rework_report(offered: [Text], keep: [Text], change: fn(edit Rework)) -> Text {
+  swapped = Swap(recipe_of(["Kaolin", "Whiting"], [1.5, 1]), "kaolin", offered)
+  batch = Batch { size: 100, step: 0.25 }
+  var catalog = sample_catalog()
+  catalog.add_material("Magnesia", Analysis { contents: [Content { oxide: "MgO", percent: 100 }] })
+  var answer = rework.rework(catalog, swapped, keep, [glass], batch)
+  change(edit answer)
+  describe_rework(swapped, "Cone 10", batch, answer)
+}
+
+// No column has any MgO, so it gets no row.
+test "a whole report of a rework, with every note" {
+  text = rework_report(["Silica", "Magnesia"], ["Magnesia", "Whiting"], (edit answer) => {
+    if edit answer.outcome is :found(found) { found.closer_may_exist = true }
+  })
+
+  expect text == """
+    Test at Cone 10 without Kaolin: reworked
+
+    Ingredient  Old  Swap  Rework
+    Kaolin      1.5     -       -
+    Whiting       1     1   40.00
+    Silica        -   1.5   60.00
+    Magnesia      -     0    0.00
+
+    Oxide           Old    Swap  Rework
+    CaO           1.000   1.000   1.000
+    Al2O3         0.581   0.000   0.000
+    SiO2          1.161   2.497   2.497
+    Difference    0.000   1.917   1.917
+    Limits      outside  within  within
+
+    The rework is a batch of 100 in steps of 0.25. It may fire differently, so try it on a test tile.
+    Kept: Whiting, Magnesia
+    Nothing on offer supplies Al2O3.
+    A closer batch may exist.
+
+    These limits say nothing about food safety. That takes laboratory tests of fired ware.
+
+    """
+}
+
+test "a search that gave up on a rework doesn't tell the potter to stop looking" {
+  expect rework_report(["Silica"], [], (edit answer) => answer.outcome = :gave_up).contains(
+    "\nNo batch of 100 in steps of 0.25 was found, though one may exist. Try a larger batch or a finer step.\n"
+  )
+}
+
+test "a kept material's name can't put a control character in a note" {
+  expect not rework_report(["Silica"], [], (edit answer) => answer.kept = ["G\u{1b}um"])
+    .contains("\u{1b}")
 }

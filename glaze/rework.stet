@@ -16,6 +16,13 @@ import ./target { Target }
 // What's known of a mixture. Its difference is from the old recipe.
 pub data Profile { formula: List<Term>, verdict: Verdict, difference: Proportion }
 
+// A formula also lists the oxides of a material that weighs 0, though the mixture has none of them.
+fn Profile.lists(self, oxide: Oxide) -> Bool { @formula.any(term => term.oxide == oxide) }
+
+pub fn Profile.has(self, oxide: Oxide) -> Bool {
+  @formula.any(term => term.oxide == oxide and term.proportion.moles.sign() > 0)
+}
+
 // The weights are in the order of the swap's ingredients.
 pub data Reworked { weights: List<Weight>, profile: Profile, closer_may_exist: Bool }
 
@@ -32,6 +39,7 @@ pub data Rework {
   swapped: Profile,
   outcome: Outcome,
   kept: List<Text>,
+  oxides: List<Oxide>,      // What either recipe's materials supply, in the catalog's order.
   unsupplied: List<Oxide>,  // The old glaze has these, and no material of the swap does.
 }
 
@@ -71,12 +79,14 @@ pub fn rework(
     :gave_up => :gave_up
   }
 
+  oxides = catalog.all_oxides().filter(oxide => original.lists(oxide) or plain.lists(oxide))
   Rework {
     original,
     swapped: plain,
     outcome,
     kept: ingredients.filter(item => is_kept(catalog, item, keep)).map(item => item.material),
-    unsupplied: unsupplied(original.formula, plain.formula),
+    oxides,
+    unsupplied: oxides.filter(oxide => original.has(oxide) and not plain.lists(oxide)),
   }
 }
 
@@ -121,9 +131,4 @@ fn first_batch(judge: Judge, weights: [Weight], region: Region, batch: Batch) ->
   search.nearest_within(region, constraints_of(judge), start, default_max_tries) catch Stalled(_) {
     :gave_up
   }
-}
-
-fn unsupplied(original: [Term], swapped: [Term]) -> List<Oxide> {
-  present = original.filter(term => term.proportion.moles.sign() > 0).map(term => term.oxide)
-  present.filter(oxide => swapped.all(term => term.oxide != oxide))
 }
