@@ -15,6 +15,7 @@ pub data Firing { name: Text, limits: List<Limit> }
 
 pub type Studio {
   pub readonly catalog: Catalog,
+  material_names: List<Text> = [],
   recipes: Map<Text, Recipe>,
   firings: Map<Text, Firing>,
 }
@@ -49,6 +50,12 @@ pub fn Studio.firing(self, name: Str) -> Firing? { @firings.get(name_key(name)) 
 pub fn Studio.all_recipes(self) -> List<Recipe> { @recipes.values() }
 pub fn Studio.all_firings(self) -> List<Firing> { @firings.values() }
 
+// Returns a material's name as materials.csv spells it, or none if it isn't there.
+pub fn Studio.material_name(self, name: Str) -> Text? {
+  key = name_key(name)
+  @material_names.first_where(listed => name_key(listed) == key)
+}
+
 fn Studio.add_oxide(edit self, row: Row) {
   name = row.text("oxide")
   molecular_weight = MolecularWeight.of(row.number("molecular weight"))
@@ -80,6 +87,8 @@ fn Studio.add_material(edit self, row: Row) {
   @catalog.add_material(name, analysis) catch duplicate {
     fail row.mistake("{duplicate.name} is listed twice")
   }
+
+  @material_names.push(name)
 }
 
 // How each name in a column was first written, by its spaceless key.

@@ -1,4 +1,4 @@
-// glaze FOLDER FIRING [RECIPE...]
+// glaze FOLDER FIRING [RECIPE...] [--replace OLD --with NEW]
 import cli
 import glaze { Recipe, assess, can_be_judged }
 import io
@@ -8,7 +8,9 @@ import glaze/catalog { Catalog, Weight }
 import glaze/chemistry { Chemistry }
 import glaze/limits { meets }
 import glaze/report
+import glaze/rework { rework }
 import glaze/studio { Files, Firing, Studio }
+import glaze/swap { Swap }
 
 // Judges glaze recipes against your limits for one firing. It can't tell what is food safe.
 data Options {
@@ -17,6 +19,9 @@ data Options {
   recipes: List<Text>,  // which recipes to judge, if not all of them
   batch: Weight = 100,  // what suggested weights add up to
   step: Weight = 0.1,   // the smallest weight that your scale shows
+  replaced: Text?,      // rework the recipes without this material
+  offered: List<Text>,  // what to use instead, of which the first gets its weight
+  kept: List<Text>,     // a material that keeps its share of a reworked batch
 } where is_whole_steps(batch, step), "--batch must be a multiple of --step, and neither can be 0"
 
 Options is cli.Cli {
@@ -24,18 +29,40 @@ Options is cli.Cli {
   firing as "FIRING",
   recipes as "RECIPE",
   batch as "--batch WEIGHT",
-  step as "--step WEIGHT"
+  step as "--step WEIGHT",
+  replaced as "--replace OLD",
+  offered as "--with NEW",
+  kept as "--keep MATERIAL"
 }
 
 // A run exits with the highest code of any of its recipes.
 table Outcome    | exit_code: u8 {
   within_limits  | 0
+  reworked       | 0
   outside_limits | 1
+  no_rework      | 1
   bad_input      | 2
   no_verdict     | 3
 }
 
 data BadInput { message: Text }
+
+fn check_rework_options(options: Options) {
+  if options.replaced is none {
+    if not options.offered.is_empty() { fail BadInput { message: "--with needs --replace" } }
+    if not options.kept.is_empty() { fail BadInput { message: "--keep needs --replace" } }
+    return
+  }
+
+  if options.offered.is_empty() { fail BadInput { message: "--replace needs --with" } }
+
+  // cli can refuse repeats of all options or of none, and a second --batch or --step is allowed.
+  words = Env.args().map(word => "{word}")
+  option_words = words[..words.find("--") else words.size]
+  if option_words.count(word => word.cut('=').0 == "--replace") > 1 {
+    fail BadInput { message: "--replace can only be given once" }
+  }
+}
 
 fn read_studio(folder: Path) -> Studio {
   Studio.read(Files {
@@ -89,19 +116,72 @@ fn check_recipe(catalog: Catalog, recipe: Recipe, firing: Firing, batch: Batch) 
   (outcome, report.describe(recipe, firing.name, batch, assessment))
 }
 
-fn run(options: Options) -> u8 {
-  studio = read_studio(options.folder.path())
-  firing = choose_firing(studio, options.firing)
-  batch = Batch { size: options.batch, step: options.step }
+// Finds every mistake in the request before any report is printed.
+fn choose_swaps(studio: Studio, old_material: Str, options: Options) -> List<Swap> {
+  recipes = if options.recipes.is_empty() {
+    studio.all_recipes().filter(recipe => recipe.ingredient(old_material) is not none)
+  } else {
+    choose_recipes(studio, options.recipes)
+  }
+
+  if recipes.is_empty() { fail BadInput { message: "no recipe lists {old_material}" } }
+  offered = options.offered.map(name => studio.material_name(name) else name)
+  swaps = recipes.map(recipe => Swap(recipe, old_material, offered)) catch e {
+    fail BadInput { message: "{e}" }
+  }
+
+  for name in options.kept {
+    if swaps.all(swapped => swapped.recipe.ingredient(name) is none) {
+      fail BadInput { message: "can't --keep {name}, because no swap lists it" }
+    }
+  }
+
+  swaps
+}
+
+fn rework_recipe(
+  catalog: Catalog,
+  swapped: Swap,
+  keep: [Text],
+  firing: Firing,
+  batch: Batch,
+) -> (Outcome, Text) {
+  answer = rework(catalog, swapped, keep, firing.limits, batch) catch problem {
+    return (:no_verdict, report.describe_swap_problem(swapped, firing.name, problem))
+  }
+
+  outcome: Outcome = if answer.outcome is :found(_) { :reworked } else { :no_rework }
+  (outcome, report.describe_rework(swapped, firing.name, batch, answer))
+}
+
+// Prints each report as soon as it's ready, and returns the run's exit code.
+fn print_reports<T>(subjects: [T], report_on: fn(T) -> (Outcome, Text)) -> u8 {
   var exit_code = Outcome.within_limits.exit_code
-  for at, recipe in choose_recipes(studio, options.recipes) {
-    (outcome, text) = check_recipe(studio.catalog, recipe, firing, batch)
+  for at, subject in subjects {
+    (outcome, text) = report_on(subject)
     if at > 0 { Console.print("\n{"-".repeat(72)}\n") }
     Console.print(text.trim_end())
     exit_code = max(exit_code, outcome.exit_code)
   }
 
   exit_code
+}
+
+fn run(options: Options) -> u8 {
+  check_rework_options(options)
+  studio = read_studio(options.folder.path())
+  firing = choose_firing(studio, options.firing)
+  batch = Batch { size: options.batch, step: options.step }
+  if options.replaced is some(old_material) {
+    swaps = choose_swaps(studio, old_material, options)
+    print_reports(
+      swaps,
+      swapped => rework_recipe(studio.catalog, swapped, options.kept, firing, batch),
+    )
+  } else {
+    recipes = choose_recipes(studio, options.recipes)
+    print_reports(recipes, recipe => check_recipe(studio.catalog, recipe, firing, batch))
+  }
 }
 
 fn main() -> u8 {

@@ -186,3 +186,115 @@ test "the advice is about the limit if it has no width, and otherwise the batch"
     expect ran.stdout.split_text("\n\n").get(4) == "No batch of 100 in steps of 25 passes. {advice}"
   })
 }
+
+fn with_new_feldspar(arguments: Str) -> CommandResult {
+  run_command("studio 'Cone 10' --replace Feldspar --with 'New Feldspar' --step 1 {arguments}")
+}
+
+test "kept weights that rule out every batch are blamed" with scenarios {
+  with_tool(() => {
+    ran = with_new_feldspar("Clear --keep Silica")
+    expect ran.exit_code == 1
+    expect ran.stdout == """
+      Clear at Cone 10 without Feldspar: no rework
+
+      Ingredient    Old  Swap
+      Feldspar       40     -
+      Silica         30    30
+      Whiting        20    20
+      Kaolin         10    10
+      New Feldspar    -    40
+
+      Oxide          Old     Swap
+      Na2O         0.074    0.077
+      K2O          0.161    0.125
+      MgO          0.001    0.001
+      CaO          0.764    0.797
+      Al2O3        0.390    0.361
+      Fe2O3        0.003    0.004
+      SiO2         3.891    4.217
+      Difference   0.000    0.430
+      Limits      within  outside
+
+      No batch of 100 in steps of 1 passes with the kept weights.
+      Kept: Silica
+
+      These limits say nothing about food safety. That takes laboratory tests of fired ware.
+
+      """
+  })
+}
+
+// A rework's report has a headline, two tables, the sentence with its notes, and the caution.
+fn section(text: Str, at: Size) -> Text { text.split_text("\n\n").list()[at] }
+
+// The cells that follow a label in one of the tables.
+fn row(text: Str, label: Str) -> List<Text> {
+  line = text.lines().first_where(line => line.starts_with("{label}  ")) else return []
+  line[label.size..].words().map(word => copy word)
+}
+
+test "a glaze that needs boron can't be reworked without it" with scenarios {
+  with_tool(() => {
+    ran = run_command("studio 'Cone 6' Gloss --replace 'Boron Frit' --with Whiting --step 1")
+    expect ran.exit_code == 1 and row(ran.stdout, "Difference") == ["0.000", "1.719"]
+    expect section(ran.stdout, 0) == "Gloss at Cone 6 without Boron Frit: no rework"
+    expect section(ran.stdout, 3) == """
+      No mixture of these materials passes. Offer another by listing it with a weight of 0.
+      Nothing on offer supplies B2O3.
+      """
+  })
+}
+
+test "a new material with no analysis prevents a verdict, even at 0" with scenarios {
+  with_tool(() => {
+    expect with_new_feldspar("Clear --with 'Wood Ash'") == CommandResult {
+      exit_code: 3,
+      stdout: "Clear at Cone 10 without Feldspar: no verdict, because there is no analysis of Wood Ash\n",
+    }
+  })
+}
+
+test "no verdict outranks no rework, and a swap ignores a --keep that it lacks" with scenarios {
+  with_tool(() => {
+    expect headlines("studio 'cone 6' ash clear --replace kaolin --with silica --keep 'wood ash'")
+      == (
+        3,
+        [
+          "Ash at Cone 6 without Kaolin: no verdict, because there is no analysis of Wood Ash",
+          "Clear at Cone 6 without Kaolin: no rework",
+        ],
+      )
+  })
+}
+
+test "a rework's names are spelled as in the files" with scenarios {
+  with_tool(() => {
+    expect run_command("studio 'cone 10' clear --replace FELDSPAR --with 'new  feldspar' --step 1")
+      == with_new_feldspar("Clear")
+  })
+}
+
+test "a mistake in asking for a rework prints no report at all" with scenarios {
+  again = each("--replace Feldspar", "--replace=Silica")
+  with_tool(() => {
+    expect with_new_feldspar("Clear 'New Clear'") == refusal("New Clear doesn't list Feldspar")
+    expect with_new_feldspar("--with feldspar") == refusal("Feldspar can't replace itself")
+    expect with_new_feldspar("--with 'new feldspar'") == refusal("New Feldspar is offered twice")
+    for name in ["Feldspar", "Cobalt"] {
+      expect with_new_feldspar("--keep {name}")
+        == refusal("can't --keep {name}, because no swap lists it")
+    }
+
+    expect run_command("studio 'Cone 10' --replace Granite --with Silica")
+      == refusal("no recipe lists Granite")
+    expect with_new_feldspar(again) == refusal("--replace can only be given once")
+    for (given, missing) in [
+      ("--replace", "--with"),
+      ("--with", "--replace"),
+      ("--keep", "--replace"),
+    ] {
+      expect run_command("studio 'Cone 10' {given} Silica") == refusal("{given} needs {missing}")
+    }
+  })
+}
