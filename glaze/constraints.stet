@@ -177,6 +177,14 @@ pub spec fn Region.holds(self, steps: [Int]) -> Bool {
     and every i, count in steps { @fewest[i] <= count <= @most[i] }
 }
 
+pub fn Region.contains(self, steps: [Int]) -> Bool {
+  claim result == @holds(steps)
+
+  @fewest.size == steps.size
+    and @most.size == steps.size
+    and every i in 0..steps.size { @fewest[i] <= steps[i] <= @most[i] }
+}
+
 // Whether the multipliers show that no steps in the region meet the constraints.
 pub fn rules_out_region(constraints: [Constraint], multipliers: [Integer], region: Region) -> Bool {
   claim every steps: List<Int> {
@@ -184,6 +192,29 @@ pub fn rules_out_region(constraints: [Constraint], multipliers: [Integer], regio
   }
 
   total = combine(constraints, multipliers, region.fewest.size)
+  total.most_room(region).compare(Integer.from_int(0)) < 0
+}
+
+// The sum of some amounts' sizes, over another amount. Each amount is a constraint's room.
+pub data Ratio { terms: List<Constraint>, denominator: Constraint }
+
+// Whether no steps in the region meet the constraints with a ratio of cutoff / unit or less. A
+// term's size is at least the term times sign / unit, which gives one more linear constraint.
+pub fn rules_out_ratio(
+  constraints: [Constraint],
+  multipliers: [Integer],
+  region: Region,
+  ratio: Ratio,
+  signs: [Int],
+  cutoff: Integer,
+  unit: Int,
+) -> Bool {
+  var total = combine(constraints, multipliers, region.fewest.size).plus(ratio.denominator, cutoff)
+  for at, term in ratio.terms {
+    if not (-unit <= signs[at] <= unit) { return false }
+    total = total.plus(term, Integer.from_int(signs[at]))
+  }
+
   total.most_room(region).compare(Integer.from_int(0)) < 0
 }
 

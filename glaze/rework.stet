@@ -8,8 +8,7 @@ import ./constraints { Region }
 import ./formula { Blend, Problem, Proportion, Term }
 import ./glaze { Ingredient }
 import ./limits { Judge, Limit, Verdict }
-import ./search
-import ./simplex { Stalled }
+import ./refine { Goal, refine }
 import ./swap { Swap }
 import ./target { Target }
 
@@ -53,50 +52,76 @@ pub fn rework(
 ) -> Rework fails Problem {
   given = swapped.original.weights()
   old_blend = Blend(catalog, swapped.original.materials())
-  old_judge = Judge(catalog, old_blend, limits)
-  original = profile_of(old_blend, old_judge, Target(catalog, old_blend, given, old_blend), given)
+  original = Mixer(catalog, old_blend, limits, old_blend, given).profile(given)
 
   weights = swapped.recipe.weights()
-  blend = Blend(catalog, swapped.recipe.materials())
-  judge = Judge(catalog, blend, limits)
-  target = Target(catalog, old_blend, given, blend)
-  plain = profile_of(blend, judge, target, weights)
+  mixer = Mixer(catalog, Blend(catalog, swapped.recipe.materials()), limits, old_blend, given)
+  plain = mixer.profile(weights)
 
   ingredients = swapped.recipe.ingredients
   are_kept = ingredients.map(ingredient => is_kept(catalog, ingredient, keep))
-  region = region_for(weights, are_kept, batch)
-  outcome: Outcome = match first_batch(judge, weights, region, batch) {
-    :found(steps) => {
-      found = batch.weigh(judge, steps) else panic("the search broke a limit")
-      profile = profile_of(blend, judge, target, found)
-      :found(Reworked { weights: found, profile, closer_may_exist: true })
-    }
-    :ruled_out => match closest(judge, weights, batch) {
-      :no_mixture => :no_mixture
-      :too_coarse => :too_coarse
-      :found(_) | :gave_up => if are_kept.has(true) { :kept_weights } else { :too_coarse }
-    }
-    :gave_up => :gave_up
-  }
-
   oxides = catalog.all_oxides().filter(oxide => original.lists(oxide) or plain.lists(oxide))
   Rework {
     original,
     swapped: plain,
-    outcome,
+    outcome: mixer.best_batch(weights, are_kept, batch),
     kept: ingredients.filter(item => is_kept(catalog, item, keep)).map(item => item.material),
     oxides,
     unsupplied: oxides.filter(oxide => original.has(oxide) and not plain.lists(oxide)),
   }
 }
 
-fn profile_of(blend: Blend, judge: Judge, target: Target, weights: [Weight]) -> Profile
-    fails Problem {
-  Profile {
-    formula: blend.formula(weights),
-    verdict: judge.verdict(weights),
-    difference: target.difference(weights),
+// Judges any weights of one blend, and compares them with the old glaze.
+data Mixer { blend: Blend, judge: Judge, target: Target }
+
+fn Mixer.new(
+  catalog: Catalog,
+  blend: Blend,
+  limits: [Limit],
+  old_blend: Blend,
+  given: [Weight],
+) -> Mixer fails Problem {
+  Mixer {
+    blend,
+    judge: Judge(catalog, blend, limits),
+    target: Target(catalog, old_blend, given, blend),
   }
+}
+
+fn Mixer.profile(self, weights: [Weight]) -> Profile fails Problem {
+  Profile {
+    formula: @blend.formula(weights),
+    verdict: @judge.verdict(weights),
+    difference: @target.difference(weights),
+  }
+}
+
+fn Mixer.best_batch(self, weights: [Weight], are_kept: [Bool], batch: Batch) -> Outcome {
+  if closest(@judge, weights, batch, max_tries: 0) is :no_mixture { return :no_mixture }
+
+  match @search(weights, region_for(weights, are_kept, batch), batch) {
+    :found(steps, closer_may_exist) => {
+      found = batch.weigh(@judge, steps) else panic("the search broke a limit")
+      profile = @profile(found) catch _ { panic("a batch that passes has some flux") }
+      :found(Reworked { weights: found, profile, closer_may_exist })
+    }
+    :ruled_out => {
+      anywhere = Region.up_to(batch.step_count(), weights.size)
+      if are_kept.has(true) and @search(weights, anywhere, batch) is not :ruled_out {
+        :kept_weights
+      } else {
+        :too_coarse
+      }
+    }
+    :gave_up => :gave_up
+  }
+}
+
+fn Mixer.search(self, weights: [Weight], bounds: Region, batch: Batch) -> refine.Outcome {
+  start = split_by_weights(batch.step_count(), weights.map(weight => weight.units))
+    else panic("an ingredient weighs something")
+  goal = Goal { limits: constraints_of(@judge), bounds, difference: @target.on_steps(batch.step) }
+  refine(goal, start, default_max_tries)
 }
 
 // Any amount of a material with no oxides gives the same formula, so the search mustn't choose it.
@@ -122,13 +147,4 @@ fn region_for(weights: [Weight], are_kept: [Bool], batch: Batch) -> Region {
 fn kept_steps(weight: Weight, total: i128, step_count: Int) -> Int {
   if weight == 0 { return 0 }
   max(Int((i128(step_count) * weight.units + total / 2) / total), 1)
-}
-
-// Finds a batch in the region that passes. That's the swap itself, scaled, if it can be.
-fn first_batch(judge: Judge, weights: [Weight], region: Region, batch: Batch) -> search.Outcome {
-  start = split_by_weights(batch.step_count(), weights.map(weight => weight.units))
-    else panic("an ingredient weighs something")
-  search.nearest_within(region, constraints_of(judge), start, default_max_tries) catch Stalled(_) {
-    :gave_up
-  }
 }

@@ -111,7 +111,7 @@ spec fn holds_every_answer(
 }
 
 // The constraints that apply in every region: the batch's size, and then the limits.
-fn with_total(limits: [Constraint], start: [Int]) -> List<Constraint> {
+pub fn with_total(limits: [Constraint], start: [Int]) -> List<Constraint> {
   claim every steps: List<Int> {
     if is_answer(steps, limits, start) { are_met(result, steps) }
   }
@@ -242,7 +242,7 @@ fn in_changes(constraint: Constraint, start: [Int]) -> Constraint {
 }
 
 // How much room the steps leave, which is negative if they break the constraint.
-fn slack(constraint: Constraint, steps: [Int]) -> Integer {
+pub fn slack(constraint: Constraint, steps: [Int]) -> Integer {
   var total = constraint.constant
   for at, count in steps { total = total.add(constraint.rates[at].mul_int(count)) }
   total

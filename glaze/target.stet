@@ -5,6 +5,7 @@ pub module
 import big { Integer }
 import ./catalog { Catalog, Oxide, Weight }
 import ./chemistry { Chemistry }
+import ./constraints { Constraint, Ratio }
 import ./formula { Blend, Proportion }
 import ./linear { Linear, difference }
 
@@ -56,4 +57,16 @@ internal fn Target.difference(self, weights: [Weight]) -> Proportion {
   var total = Integer.from_int(0)
   for gap in @gaps { total = total.add(gap.at(weights).abs()) }
   Proportion { moles: total, flux_moles: @denominator.at(weights) }
+}
+
+// Restates the difference for the search, which counts in steps.
+internal fn Target.on_steps(self, step: Weight) -> Ratio {
+  Ratio { terms: @gaps.map(gap => per_step(gap, step)), denominator: per_step(@denominator, step) }
+}
+
+fn per_step(amount: Linear, step: Weight) -> Constraint {
+  Constraint {
+    rates: amount.rates.map(rate => rate.mul_int(step.units)),
+    constant: Integer.from_int(0),
+  }
 }

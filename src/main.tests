@@ -191,6 +191,88 @@ fn with_new_feldspar(arguments: Str) -> CommandResult {
   run_command("studio 'Cone 10' --replace Feldspar --with 'New Feldspar' --step 1 {arguments}")
 }
 
+const clear_reworked: Str = """
+  Clear at Cone 10 without Feldspar: reworked
+
+  Ingredient    Old  Swap  Rework
+  Feldspar       40     -       -
+  Silica         30    30      21
+  Whiting        20    20      20
+  Kaolin         10    10      10
+  New Feldspar    -    40      49
+
+  Oxide          Old     Swap  Rework
+  Na2O         0.074    0.077   0.090
+  K2O          0.161    0.125   0.146
+  MgO          0.001    0.001   0.001
+  CaO          0.764    0.797   0.763
+  Al2O3        0.390    0.361   0.391
+  Fe2O3        0.003    0.004   0.004
+  SiO2         3.891    4.217   3.884
+  Difference   0.000    0.430   0.041
+  Limits      within  outside  within
+
+  The rework is a batch of 100 in steps of 1. It may fire differently, so try it on a test tile.
+
+  These limits say nothing about food safety. That takes laboratory tests of fired ware.
+
+  """
+
+test "a glaze is reworked for a new feldspar" with scenarios {
+  with_tool(() => {
+    expect with_new_feldspar("Clear") == CommandResult { exit_code: 0, stdout: clear_reworked }
+
+    fine = run_command("studio 'Cone 10' Clear --replace Feldspar --with 'New Feldspar'").stdout
+    expect "0.034" <= row(fine, "Difference")[2] <= "0.039" and notes_in(fine).is_empty()
+  })
+}
+
+test "every recipe that lists the old material is reworked" with scenarios {
+  with_tool(() => {
+    ran = with_new_feldspar("")
+    [clear, gloss, ash] =
+      ran.stdout.split_text("\n{"-".repeat(72)}\n\n").list() else panic("three recipes list it")
+    expect ran.exit_code == 3 and clear == clear_reworked
+    expect ash
+      == "Ash at Cone 10 without Feldspar: no verdict, because there is no analysis of Wood Ash\n"
+    expect reworked(gloss, ["Boron Frit", "Wollastonite", "Kaolin", "Silica", "New Feldspar"])
+      == "19 20 22 14 25"
+    expect row(gloss, "Difference") == ["0.000", "0.177", "0.058"]
+    expect row(gloss, "Limits") == ["outside", "outside", "within"]
+  })
+}
+
+test "a colorant is kept on request, and gum always" with scenarios {
+  with_tool(() => {
+    write_file("studio/materials.csv", "{materials}Iron,,,,,,,,100,,\nGum,,,,,,,,,100,\n")
+    write_file("studio/recipes.csv", "{recipe_rows}Clear,Iron,4\nClear,Gum,0.4\n")
+    text = with_new_feldspar("Clear --keep iron").stdout
+    expect reworked(text, ["Iron", "Gum", "Silica", "Whiting"]) == "4 1 20 19"
+    expect reworked(text, ["Kaolin", "New Feldspar", "Difference"]) is "9 47 0.048" | "10 46 0.050"
+    expect notes_in(text) == ["Kept: Iron, Gum"]
+  })
+}
+
+test "a new material that's already listed has one row" with scenarios {
+  with_tool(() => {
+    ran = run_command("studio 'Cone 10' Gloss --replace 'Boron Frit' --with Feldspar --step 1")
+    expect ran.exit_code == 0 and ran.stdout.count("Feldspar") == 1
+    expect row(ran.stdout, "Feldspar")[..2] == ["20", "40"]
+    differences = row(ran.stdout, "Difference")
+    expect differences[1] == "2.011" and "0.413" <= differences[2] <= "0.417"
+    expect notes_in(ran.stdout) == ["Nothing on offer supplies B2O3."]
+  })
+}
+
+test "a second new material joins last, at 0" with scenarios {
+  with_tool(() => {
+    text = with_new_feldspar("Clear --with Wollastonite").stdout
+    expect section(text, 1).lines().last() is some(line) and line.starts_with("Wollastonite")
+    expect row(text, "Wollastonite")[..2] == ["-", "0"]
+    expect "0.040" <= row(text, "Difference")[2] <= "0.045"
+  })
+}
+
 test "kept weights that rule out every batch are blamed" with scenarios {
   with_tool(() => {
     ran = with_new_feldspar("Clear --keep Silica")
@@ -233,6 +315,10 @@ fn row(text: Str, label: Str) -> List<Text> {
   line = text.lines().first_where(line => line.starts_with("{label}  ")) else return []
   line[label.size..].words().map(word => copy word)
 }
+
+fn reworked(text: Str, labels: [Str]) -> Text { labels.map(label => row(text, label)[2]).join(" ") }
+
+fn notes_in(text: Str) -> List<Text> { section(text, 3).lines()[1..].map(line => copy line) }
 
 test "a glaze that needs boron can't be reworked without it" with scenarios {
   with_tool(() => {
