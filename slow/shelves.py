@@ -9,7 +9,7 @@ import tempfile
 from pathlib import Path
 
 sys.path.insert(0, str(Path(__file__).resolve().parent.parent / "test"))
-from shelf import report, rng, save_studio
+from shelf import report, rework, rng, save_studio
 
 with tempfile.TemporaryDirectory() as folder:
     os.chdir(folder)
@@ -18,3 +18,6 @@ with tempfile.TemporaryDirectory() as folder:
         assert "#1: the closest" in report("usual")
         assert "#1: the closest" in report("narrow")
         assert "outside the limits" in report("exact")
+        assert ": reworked" in rework("usual")
+        assert ": reworked" in rework("narrow")
+        assert "without Feldspar 0" in rework("exact")

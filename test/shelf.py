@@ -36,6 +36,14 @@ def save(name, rows):
         csv.writer(file).writerows(rows)
 
 
+def save_catalog(shelf):
+    save("oxides", [["oxide", "molecular weight", "flux"]]
+         + [[name, weight, "no" if name in OTHERS else "yes"] for name, weight in OXIDES.items()])
+    save("materials", [["material", *OXIDES, "LOI"]]
+         + [[name, *map(analysis.get, OXIDES), f"{100 - sum(map(float, analysis.values())):.2f}"]
+            for name, analysis in shelf.items()])
+
+
 def save_studio(shelf_size, weights):
     """Each mineral comes from several suppliers, whose analyses differ a little."""
     shelf = {}
@@ -44,11 +52,7 @@ def save_studio(shelf_size, weights):
         shelf[f"{mineral} {number}"] = {
             oxide: f"{percent * rng.uniform(0.85, 1):.2f}" for oxide, percent in MINERALS[mineral].items()
         }
-    save("oxides", [["oxide", "molecular weight", "flux"]]
-         + [[name, weight, "no" if name in OTHERS else "yes"] for name, weight in OXIDES.items()])
-    save("materials", [["material", *OXIDES, "LOI"]]
-         + [[name, *map(analysis.get, OXIDES), f"{100 - sum(map(float, analysis.values())):.2f}"]
-            for name, analysis in shelf.items()])
+    save_catalog(shelf)
     save("recipes", [["recipe", "material", "weight"]]
          + [["Clear", name, weight] for name, weight in zip(shelf, weights + [0] * shelf_size)])
     save("limits", [["firing", "oxide", "min", "max"]]
@@ -61,6 +65,14 @@ def report(firing):
     return ran.stdout
 
 
+def rework(firing):
+    command = [os.environ["PROGRAM"], ".", firing, "--replace", "Feldspar 0", "--with", "Nepheline 4"]
+    ran = subprocess.run(command, capture_output=True, text=True, timeout=SECONDS)
+    assert (ran.returncode, ran.stderr) == (0 if ": reworked" in ran.stdout else 1, ""), ran.stderr
+    return ran.stdout
+
+
 if __name__ == "__main__":
     save_studio(100, [40, 35, 15, 10])
     assert "#1: the closest" in report("narrow")
+    assert ": reworked" in rework("narrow")
