@@ -198,6 +198,14 @@ pub fn rules_out_region(constraints: [Constraint], multipliers: [Integer], regio
 // The sum of some amounts' sizes, over another amount. Each amount is a constraint's room.
 pub data Ratio { terms: List<Constraint>, denominator: Constraint }
 
+pub spec fn Ratio.numerator(self, steps: [Int]) -> Int {
+  @terms.sum(term => term.room(steps).abs())
+}
+
+pub spec fn Ratio.is_at_most(self, steps: [Int], cutoff: Int, unit: Int) -> Bool {
+  unit * @numerator(steps) <= cutoff * @denominator.room(steps)
+}
+
 // Whether no steps in the region meet the constraints with a ratio of cutoff / unit or less. A
 // term's size is at least the term times sign / unit, which gives one more linear constraint.
 pub fn rules_out_ratio(
@@ -209,8 +217,23 @@ pub fn rules_out_ratio(
   cutoff: Integer,
   unit: Int,
 ) -> Bool {
+  claim every steps: List<Int> {
+    if result and region.holds(steps) and are_met(constraints, steps) {
+      not ratio.is_at_most(steps, cutoff.value(), unit)
+    }
+  }
+
   var total = combine(constraints, multipliers, region.fewest.size).plus(ratio.denominator, cutoff)
   for at, term in ratio.terms {
+    invariant total.rates.size == region.fewest.size
+    invariant every steps: List<Int> {
+      if region.holds(steps) and are_met(constraints, steps) {
+        total.room(steps)
+          >= cutoff.value() * ratio.denominator.room(steps)
+            - unit * ratio.terms[..at].sum(done => done.room(steps).abs())
+      }
+    }
+
     if not (-unit <= signs[at] <= unit) { return false }
     total = total.plus(term, Integer.from_int(signs[at]))
   }

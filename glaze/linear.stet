@@ -125,6 +125,13 @@ pub spec fn all_hold(conditions: [Condition], weights: [Weight]) -> Bool {
   every condition in conditions { condition.holds(weights) }
 }
 
+// Whether the fraction a / a_under is less than b / b_under by more than some thousandths.
+pub spec fn is_below(a: Int, a_under: Int, b: Int, b_under: Int, thousandths: Int) -> Bool {
+  a_under > 0
+    and b_under > 0
+    and 1000 * (b * a_under - a * b_under) > thousandths * a_under * b_under
+}
+
 internal fn floor_quotient(dividend: Integer, divisor: Integer) -> Integer {
   require divisor.sign() > 0
   claim result.value() * divisor.value()

@@ -1,39 +1,74 @@
 // Looks for whole numbers of steps that meet some limits with the least difference, by branch and
 // bound. A guide proposes each answer, and each reason to rule some out. Exact arithmetic decides.
 import big { Integer }
-import ./constraints { Constraint, Ratio, Region, rules_out_ratio, rules_out_region }
+import ./constraints { Constraint, Ratio, Region, are_met, rules_out_ratio, rules_out_region }
 import ./guide { Advice, Cut, Group, Guide, unit }
-import ./linear { floor_quotient }
-import ./search { nearest_within, slack, with_total }
+import ./linear { floor_quotient, is_below }
+import ./search { is_answer, nearest_within, slack, with_total }
 import ./simplex { Stalled }
 
-// The difference's denominator has to be positive for any steps that meet the limits.
-pub data Goal { limits: List<Constraint>, bounds: Region, difference: Ratio }
+// An answer shares out the same total as `start` does. The difference's denominator has to be
+// positive for every answer.
+pub data Goal { limits: List<Constraint>, bounds: Region, difference: Ratio, start: List<Int> }
+
+pub spec fn Goal.admits(self, steps: [Int]) -> Bool {
+  is_answer(steps, @limits, @start) and @bounds.holds(steps)
+}
+
+// Whether a's difference is less than b's by more than some thousandths.
+pub spec fn Goal.beats(self, a: [Int], b: [Int], thousandths: Int) -> Bool {
+  is_below(
+    @difference.numerator(a),
+    @difference.denominator.room(a),
+    @difference.numerator(b),
+    @difference.denominator.room(b),
+    thousandths,
+  )
+}
 
 pub type Outcome = found(steps: List<Int>, closer_may_exist: Bool) | ruled_out | gave_up
+
+pub spec fn Outcome.is_true_of(self, goal: Goal) -> Bool {
+  match self {
+    :found(steps, closer_may_exist) => goal.admits(steps) and every other: List<Int> {
+      if goal.admits(other) and goal.beats(other, steps, 5) { closer_may_exist }
+    }
+    :ruled_out => every other: List<Int> { not goal.admits(other) }
+    :gave_up => true
+  }
+}
 
 // The score is the difference in the guide's units, rounded up.
 data Candidate { steps: List<Int>, score: Integer }
 
+spec fn Candidate.is_right(self, goal: Goal) -> Bool {
+  goal.admits(@steps)
+    and goal.difference.denominator.room(@steps) > 0
+    and goal.difference.is_at_most(@steps, @score.value(), unit)
+    and not goal.difference.is_at_most(@steps, @score.value() - 1, unit)
+}
+
 // A difference of 0.005, as a score.
 const tolerance = unit / 200
 
-// This is a few seconds. With ten materials it's about 100,000 tries, where 100 usually do.
+// This is a second or two. With ten materials it's about 100,000 tries, where 100 usually do.
 const default_max_work = 30_000_000
 
-// Shares out the same total as `start` does. If that's an answer, the result is no worse.
 // `max_tries` is for the exact search, which this falls back on.
-pub fn refine(
-  goal: Goal,
-  start: [Int],
-  max_tries: Size,
-  max_work: Size = default_max_work,
-) -> Outcome {
-  guided = branch_and_bound(goal, start, max_tries, max_work)
+pub fn refine(goal: Goal, max_tries: Size, max_work: Size = default_max_work) -> Outcome {
+  claim result.is_true_of(goal)
+  claim if goal.admits(goal.start) {
+    result is :found(steps, _) and not goal.beats(goal.start, steps, 0)
+  }
+
+  guided = branch_and_bound(goal, goal.start, max_tries, max_work)
   if guided is not :gave_up { return guided }
 
   // Floating point can't tell a trace of flux from none, so the exact search may yet settle it.
-  exact = nearest_within(goal.bounds, goal.limits, start, max_tries) catch Stalled(_) { :gave_up }
+  exact = nearest_within(goal.bounds, goal.limits, goal.start, max_tries) catch Stalled(_) {
+    :gave_up
+  }
+
   match exact {
     :found(steps) => branch_and_bound(goal, steps, max_tries, max_work)
     :ruled_out => :ruled_out
@@ -41,43 +76,153 @@ pub fn refine(
   }
 }
 
-fn branch_and_bound(goal: Goal, start: [Int], max_tries: Size, max_work: Size) -> Outcome {
-  everywhere = with_total(goal.limits, start)
-  advisor = Guide(everywhere, goal.difference, goal.bounds, start.sum())
-  work_per_try = start.size * (start.size + everywhere.size + goal.difference.terms.size)
-  var best = goal.candidate_near(start, start.sum(), max_tries)
+fn branch_and_bound(goal: Goal, first: [Int], max_tries: Size, max_work: Size) -> Outcome {
+  claim result.is_true_of(goal)
+  claim if goal.admits(first) {
+    result is :found(steps, _) and not goal.beats(first, steps, 0)
+  }
+
+  advisor =
+    Guide(with_total(goal.limits, goal.start), goal.difference, goal.bounds, goal.start.sum())
+  work_per_try = first.size * (first.size + goal.limits.size + goal.difference.terms.size)
+  var best = goal.candidate_near(first, max_tries)
+  spec initial = best
   var pending: List<List<Cut>> = [[]]
   var skipped_some = false
   for _ in 0..max_work / work_per_try {
-    cuts = pending.pop() else break
-    cutoff = cutoff_for(best)
-    advice = advisor.advise(cuts, cutoff)
-    :promising(shares) = advice else {
-      applying = copy everywhere + cuts.map(cut => constraint_for(cut, advisor.groups))
-      if not goal.is_ruled_out(applying, cutoff, advice) { skipped_some = true }
-      continue
+    invariant if best is some(found) { found.is_right(goal) }
+    invariant if initial is some(was) {
+      best is some(found) and (found == was or found.score.value() < was.score.value())
     }
 
-    // Mending a rounding is slow. It's needed where the steps are too fine for cuts to do it.
-    tries = if cuts.is_empty() { max_tries } else { 0 }
-    tried = goal.candidate_near(advisor.rounded(shares), start.sum(), tries)
-    if tried is some(found) and found.improves_on(best) {
-      best = found
-      pending.push(cuts)
-    } else if advisor.cut(shares) is some(cut) {
-      pending.append(split(cuts, cut))
-    } else {
-      skipped_some = true
+    invariant skipped_some or holds_every_rival(pending, advisor.groups, goal, best)
+
+    cuts = pending.pop() else break
+    match goal.try_part(advisor, cuts, best, max_tries) {
+      :improved(found) => {
+        proof rivals_only_dwindle(goal, found, best)
+        best = found
+        pending.push(cuts)
+      }
+      :narrowed(parts) => pending.append(parts)
+      :stuck => skipped_some = true
     }
   }
 
   is_unfinished = skipped_some or not pending.is_empty()
-  if best is some(found) {
-    :found(found.steps, is_unfinished)
-  } else if is_unfinished {
-    :gave_up
-  } else {
-    :ruled_out
+  found = best else return if is_unfinished { :gave_up } else { :ruled_out }
+  prove every other: List<Int> {
+    if goal.beats(other, found.steps, 5) { may_beat(goal, other, best) }
+  } by {
+    scores_less(goal, other, found, 5)
+  }
+
+  proof stays_ahead(goal, initial, found)
+  :found(found.steps, is_unfinished)
+}
+
+// A part that's ruled out is narrowed to no parts.
+type Progress = improved(Candidate) | narrowed(parts: List<List<Cut>>) | stuck
+
+fn Goal.try_part(self, advisor: Guide, cuts: [Cut], best: Candidate?, max_tries: Size) -> Progress {
+  claim if result is :improved(found) { found.is_right(self) and found.improves_on(best) }
+  claim if result is :narrowed(parts) {
+    every steps: List<Int> {
+      if @admits(steps) and may_beat(self, steps, best) and is_within(steps, cuts, advisor.groups) {
+        any part in parts { is_within(steps, part, advisor.groups) }
+      }
+    }
+  }
+
+  // This is the highest score that's still worth looking for. With no answer yet, any is.
+  cutoff = best.map(found => found.score.sub_int(tolerance))
+  advice = advisor.advise(cuts, cutoff)
+  :promising(shares) = advice else {
+    applying = @constraints_within(cuts, advisor.groups)
+    return if @is_ruled_out(applying, cutoff, advice) { :narrowed([]) } else { :stuck }
+  }
+
+  // Mending a rounding is slow. It's needed where the steps are too fine for cuts to do it.
+  tries = if cuts.is_empty() { max_tries } else { 0 }
+  if @candidate_near(advisor.rounded(shares), tries) is some(found) and found.improves_on(best) {
+    return :improved(found)
+  }
+
+  if advisor.cut(shares) is some(cut) { :narrowed(split(cuts, cut)) } else { :stuck }
+}
+
+fn Goal.constraints_within(self, cuts: [Cut], groups: [Group]) -> List<Constraint> {
+  claim every steps: List<Int> {
+    if @admits(steps) and is_within(steps, cuts, groups) { are_met(result, steps) }
+  }
+
+  with_total(@limits, @start) + cuts.map(cut => constraint_for(cut, groups))
+}
+
+proof fn rivals_only_dwindle(goal: Goal, found: Candidate, best: Candidate?) {
+  require found.improves_on(best)
+  claim every steps: List<Int> {
+    if may_beat(goal, steps, found) { may_beat(goal, steps, best) }
+  }
+}
+
+proof fn stays_ahead(goal: Goal, initial: Candidate?, found: Candidate) {
+  require found.is_right(goal)
+  claim if initial is some(was)
+      and was.is_right(goal)
+      and (found == was or found.score.value() < was.score.value()) {
+    not goal.beats(was.steps, found.steps, 0)
+  }
+
+  if initial is some(was) { scores_less(goal, was.steps, found, 0) }
+}
+
+spec fn may_beat(goal: Goal, steps: [Int], best: Candidate?) -> Bool {
+  found = best else return true
+  goal.difference.denominator.room(steps) > 0
+    and goal.difference.is_at_most(steps, found.score.value() - tolerance, unit)
+}
+
+spec fn holds_every_rival(
+  parts: [List<Cut>],
+  groups: [Group],
+  goal: Goal,
+  best: Candidate?,
+) -> Bool {
+  every steps: List<Int> {
+    if goal.admits(steps) and may_beat(goal, steps, best) {
+      any cuts in parts { is_within(steps, cuts, groups) }
+    }
+  }
+}
+
+proof fn scores_less(goal: Goal, steps: [Int], found: Candidate, thousandths: Int) {
+  require found.is_right(goal)
+  claim if goal.beats(steps, found.steps, thousandths) {
+    goal.difference.is_at_most(steps, found.score.value() - unit / 1000 * thousandths, unit)
+  }
+
+  spec ratio = goal.difference
+  below_the_cutoff(
+    ratio.numerator(steps),
+    ratio.denominator.room(steps),
+    ratio.numerator(found.steps),
+    ratio.denominator.room(found.steps),
+    thousandths,
+    found.score.value(),
+  )
+}
+
+proof fn below_the_cutoff(
+  a: Int,
+  a_under: Int,
+  b: Int,
+  b_under: Int,
+  thousandths: Int,
+  score: Int,
+) {
+  claim if is_below(a, a_under, b, b_under, thousandths) and unit * b <= score * b_under {
+    unit * a <= (score - unit / 1000 * thousandths) * a_under
   }
 }
 
@@ -86,10 +231,13 @@ fn Candidate.improves_on(self, best: Candidate?) -> Bool {
   @score.compare(other.score) < 0
 }
 
-// The highest score that's still worth looking for. With no answer yet, any is.
-fn cutoff_for(best: Candidate?) -> Integer? { best.map(found => found.score.sub_int(tolerance)) }
-
 fn Goal.is_ruled_out(self, applying: [Constraint], cutoff: Integer?, advice: Advice) -> Bool {
+  claim every steps: List<Int> {
+    if result and @bounds.holds(steps) and are_met(applying, steps) {
+      cutoff is some(most) and not @difference.is_at_most(steps, most.value(), unit)
+    }
+  }
+
   match advice {
     :impossible(multipliers) => rules_out_region(applying, multipliers, @bounds)
     :no_closer(multipliers, signs) => cutoff is some(most)
@@ -98,8 +246,31 @@ fn Goal.is_ruled_out(self, applying: [Constraint], cutoff: Integer?, advice: Adv
   }
 }
 
+spec fn is_within(steps: [Int], cuts: [Cut], groups: [Group]) -> Bool {
+  every cut in cuts {
+    (steps_in(steps, groups, cut.group) > cut.count) == cut.is_above
+  }
+}
+
+spec fn steps_in(steps: [Int], groups: [Group], group: Size) -> Int {
+  range_list(0, steps.size).sum(i => membership(groups, group, i) * steps[i])
+}
+
+spec fn membership(groups: [Group], group: Size, material: Int) -> Int {
+  if group < groups.size and groups[group].members.get(material) == true { 1 } else { 0 }
+}
+
 // Returns the parts on either side of a cut. Its own side comes last, so that it's tried first.
 fn split(cuts: [Cut], cut: Cut) -> List<List<Cut>> {
+  claim result.size == 2
+  claim every steps: List<Int> {
+    every groups: List<Group> {
+      if is_within(steps, cuts, groups) {
+        is_within(steps, result[0], groups) or is_within(steps, result[1], groups)
+      }
+    }
+  }
+
   [with_cut(cuts, Cut { ..cut, is_above: not cut.is_above }), with_cut(cuts, cut)]
 }
 
@@ -109,6 +280,17 @@ fn with_cut(cuts: [Cut], cut: Cut) -> List<Cut> {
 }
 
 fn constraint_for(cut: Cut, groups: [Group]) -> Constraint {
+  claim every steps: List<Int> {
+    if (steps_in(steps, groups, cut.group) > cut.count) == cut.is_above { result.room(steps) >= 0 }
+  } by {
+    sum_scaled(
+      range_list(0, steps.size),
+      if cut.is_above { 1 } else { -1 },
+      i => membership(groups, cut.group, i) * steps[i],
+      i => result.rate(i) * steps[i],
+    )
+  }
+
   (rate, constant) = if cut.is_above { (1, -1 - cut.count) } else { (-1, Int(cut.count)) }
   Constraint {
     rates: groups[cut.group].members.map(is_in => Integer.from_int(if is_in { rate } else { 0 })),
@@ -116,20 +298,42 @@ fn constraint_for(cut: Cut, groups: [Group]) -> Constraint {
   }
 }
 
-// Returns none unless the steps are an answer.
-fn Goal.candidate(self, steps: [Int], total: Int) -> Candidate? {
-  if not @bounds.contains(steps) or steps.sum(count => i128(count)) != total { return none }
-  if @limits.any(limit => slack(limit, steps).sign() < 0) { return none }
+fn Goal.candidate(self, steps: [Int]) -> Candidate? {
+  claim if result is some(found) {
+    found.steps == steps and found.is_right(self)
+  } else {
+    not @admits(steps)
+  }
+
+  if not @is_whole_batch(steps) or not @bounds.contains(steps) { return none }
+  for limit in @limits {
+    if slack(limit, steps).compare(Integer.from_int(0)) < 0 { return none }
+  }
+
   var gaps = Integer.from_int(0)
-  for term in @difference.terms { gaps = gaps.add(slack(term, steps).abs()) }
+  for at, term in @difference.terms {
+    invariant gaps.value() == @difference.terms[..at].sum(done => done.room(steps).abs())
+
+    gaps = gaps.add(slack(term, steps).abs())
+  }
+
   score = floor_quotient(gaps.mul_int(-unit), slack(@difference.denominator, steps)).neg()
   Candidate { steps, score }
 }
 
+fn Goal.is_whole_batch(self, steps: [Int]) -> Bool {
+  steps.size == @start.size
+    and steps.all(count => count >= 0)
+    and steps.sum(count => i128(count)) == @start.sum()
+}
+
 // If the steps aren't an answer, the exact search has some tries at rounding them to one.
-fn Goal.candidate_near(self, steps: [Int], total: Int, tries: Size) -> Candidate? {
-  if @candidate(steps, total) is some(found) { return found }
-  if tries == 0 or steps.sum(count => i128(count)) != total { return none }
+fn Goal.candidate_near(self, steps: [Int], tries: Size) -> Candidate? {
+  claim if result is some(found) { found.is_right(self) }
+  claim if @admits(steps) { result is some(found) and found.steps == steps }
+
+  if @candidate(steps) is some(found) { return found }
+  if tries == 0 or not @is_whole_batch(steps) { return none }
   near = nearest_within(@bounds, @limits, steps, tries, max_work: 0) catch Stalled(_) { :gave_up }
-  if near is :found(mended) { @candidate(mended, total) } else { none }
+  if near is :found(mended) { @candidate(mended) } else { none }
 }

@@ -29,6 +29,7 @@ fn goal_of(materials: [Material], scale: Int) -> Goal {
       terms: List.filled_by(3, at => amount(materials, 0, item => item.gaps[at] * prime)),
       denominator: amount(materials, 0, item => item.flux * scale),
     },
+    start: materials.map(item => Int(item.start)),
   }
 }
 
@@ -66,7 +67,7 @@ test "the search agrees with trying everything" (drawn: [Material; 4], kept: Cou
   answers = every_answer(materials)
   start = materials.map(item => Int(item.start))
   scale = each(1_000, 100_000)
-  match refine(goal_of(materials, scale), start, 2_000) {
+  match refine(goal_of(materials, scale), 2_000) {
     :found(steps, closer_may_exist) => {
       expect not closer_may_exist
       (gaps, flux) = answers.get(steps) else panic("that isn't an answer")
@@ -88,19 +89,21 @@ const pair: List<Material> = [
 ]
 
 test "running out of work keeps the best answer, and says that there may be a closer one" {
-  expect refine(goal_of(pair, 1), [2, 6], 2_000) == :found([6, 2], false)
-  expect refine(goal_of(pair, 1), [2, 6], 2_000, max_work: 0) == :found([2, 6], true)
+  expect refine(goal_of(pair, 1), 2_000) == :found([6, 2], false)
+  expect refine(goal_of(pair, 1), 2_000, max_work: 0) == :found([2, 6], true)
 }
 
 test "a batch that leads by just over 0.005 is found" {
   // The best difference is 0. The start's is exactly 0.005, and then a little more.
-  expect refine(goal_of(pair, 100 * prime), [5, 3], 2_000) is :found([6, 2] | [5, 3], _)
-  expect refine(goal_of(pair, 100 * prime - 1), [5, 3], 2_000) == :found([6, 2], false)
+  expect refine(Goal { ..goal_of(pair, 100 * prime), start: [5, 3] }, 2_000)
+    is :found([6, 2] | [5, 3], _)
+  expect refine(Goal { ..goal_of(pair, 100 * prime - 1), start: [5, 3] }, 2_000)
+    == :found([6, 2], false)
 }
 
 test "running out of work rules nothing out" {
   goal = Goal { ..goal_of(pair, 1), bounds: Region { fewest: [3, 0], most: [8, 8] } }
-  expect refine(goal, [2, 6], 0, max_work: 0) == :gave_up
+  expect refine(goal, 0, max_work: 0) == :gave_up
 }
 
 test "bad advice rules nothing out" {

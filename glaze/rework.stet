@@ -97,6 +97,7 @@ fn Mixer.profile(self, weights: [Weight]) -> Profile fails Problem {
 }
 
 fn Mixer.best_batch(self, weights: [Weight], are_kept: [Bool], batch: Batch) -> Outcome {
+  // allow(slow-guard): one more pass over the weights costs nothing beside the search.
   if closest(@judge, weights, batch, max_tries: 0) is :no_mixture { return :no_mixture }
 
   match @search(weights, region_for(weights, are_kept, batch), batch) {
@@ -120,8 +121,14 @@ fn Mixer.best_batch(self, weights: [Weight], are_kept: [Bool], batch: Batch) -> 
 fn Mixer.search(self, weights: [Weight], bounds: Region, batch: Batch) -> refine.Outcome {
   start = split_by_weights(batch.step_count(), weights.map(weight => weight.units))
     else panic("an ingredient weighs something")
-  goal = Goal { limits: constraints_of(@judge), bounds, difference: @target.on_steps(batch.step) }
-  refine(goal, start, default_max_tries)
+  goal = Goal {
+    limits: constraints_of(@judge),
+    bounds,
+    difference: @target.on_steps(batch.step),
+    start,
+  }
+
+  refine(goal, default_max_tries)
 }
 
 // Any amount of a material with no oxides gives the same formula, so the search mustn't choose it.

@@ -243,8 +243,16 @@ fn in_changes(constraint: Constraint, start: [Int]) -> Constraint {
 
 // How much room the steps leave, which is negative if they break the constraint.
 pub fn slack(constraint: Constraint, steps: [Int]) -> Integer {
+  claim result.value() == constraint.room(steps)
+
   var total = constraint.constant
-  for at, count in steps { total = total.add(constraint.rates[at].mul_int(count)) }
+  for at, count in steps {
+    invariant total.value()
+      == constraint.constant.value() + range_list(0, at).sum(i => constraint.rate(i) * steps[i])
+
+    total = total.add(constraint.rates[at].mul_int(count))
+  }
+
   total
 }
 
