@@ -229,7 +229,7 @@ internal fn constraints_of(judge: Judge) -> List<Constraint> {
   judge.conditions().map(in_lowest_terms)
 }
 
-spec fn Batch.weighing(self, weights: List<Weight>) -> Weighing {
+internal spec fn Batch.weighing(self, weights: List<Weight>) -> Weighing {
   require @is_made_of(weights)
   claim result.is_exact() and result.weights == weights and result.steps.sum() == @step_count()
 

@@ -29,7 +29,27 @@ pub fn Linear.at(self, weights: [Weight]) -> Integer {
   total
 }
 
+internal fn Linear.is_zero(self) -> Bool {
+  claim every weights: List<Weight> {
+    if result { @value(weights) == 0 }
+  }
+
+  @rates.all(rate => rate.compare(Integer.from_int(0)) == 0)
+}
+
 internal fn Linear.times(self, factor: Integer) -> Linear {
+  claim result.rates.size == @rates.size
+  claim every weights: List<Weight> {
+    result.value(weights) == @value(weights) * factor.value()
+  } by {
+    sum_scaled(
+      range_list(0, weights.size),
+      factor.value(),
+      i => @rate(i) * weights[i].units,
+      i => result.rate(i) * weights[i].units,
+    )
+  }
+
   Linear { rates: @rates.map(rate => rate.mul(factor)) }
 }
 

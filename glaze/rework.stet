@@ -4,16 +4,31 @@ pub module
 import decimal { split_by_weights }
 import ./batch { Batch, closest, constraints_of, default_max_tries }
 import ./catalog { Catalog, Oxide, Weight }
+import ./chemistry { Chemistry, contents_of }
 import ./constraints { Region }
-import ./formula { Blend, Problem, Proportion, Term }
-import ./glaze { Ingredient }
-import ./limits { Judge, Limit, Verdict }
+import ./formula { Blend, Problem, Proportion, Term, is_formula }
+import ./glaze { Ingredient, can_be_judged }
+import ./limits { Judge, Limit, Verdict, allows_what_meets, are_usable, meets }
+import ./linear { is_scaled }
 import ./refine { Goal, refine }
 import ./swap { Swap }
-import ./target { Target }
+import ./target { Comparison, Target }
 
 // What's known of a mixture. Its difference is from the old recipe.
 pub data Profile { formula: List<Term>, verdict: Verdict, difference: Proportion }
+
+pub spec fn Profile.is_right(
+  self,
+  comparison: Comparison,
+  limits: [Limit],
+  weights: [Weight],
+) -> Bool {
+  weights.size == comparison.mixed.materials.size
+    and is_formula(@formula, comparison.mixed, weights)
+    and @verdict.is_right(limits, comparison.mixed, weights)
+    and @difference.moles.value() == comparison.numerator(weights)
+    and @difference.flux_moles.value() == comparison.denominator(weights)
+}
 
 // A formula also lists the oxides of a material that weighs 0, though the mixture has none of them.
 fn Profile.lists(self, oxide: Oxide) -> Bool { @formula.any(term => term.oxide == oxide) }
@@ -42,6 +57,49 @@ pub data Rework {
   unsupplied: List<Oxide>,  // The old glaze has these, and no material of the swap does.
 }
 
+// A kept material's steps: its share of the batch plus a half, rounded down, and at least 1.
+pub spec fn steps_to_keep(weight: Int, total: Int, step_count: Int) -> Int {
+  if weight == 0 or total <= 0 { return 0 }
+  max((2 * step_count * weight + total) / (2 * total), 1)
+}
+
+pub spec fn has_kept_weights(
+  mixture: [Weight],
+  weights: [Weight],
+  are_kept: [Bool],
+  batch: Batch,
+) -> Bool {
+  total = weights.sum(weight => weight.units)
+  mixture.size == weights.size and are_kept.size == weights.size and every at, weight in weights {
+    if are_kept[at] {
+      mixture[at].units == batch.step.units * steps_to_keep(weight.units, total, batch.step_count())
+    }
+  }
+}
+
+// Whether the outcome can be right, given that some other mixture passes.
+pub spec fn Outcome.allows_for(
+  self,
+  other: [Weight],
+  comparison: Comparison,
+  weights: [Weight],
+  are_kept: [Bool],
+  batch: Batch,
+) -> Bool {
+  could_be_rework = batch.is_made_of(other) and has_kept_weights(other, weights, are_kept, batch)
+  is_the_swap = is_scaled(weights, other, batch.size.units, weights.sum(weight => weight.units))
+  match self {
+    :found(found) => if could_be_rework {
+      (found.closer_may_exist or not comparison.beats(other, found.weights, 5))
+        and not (is_the_swap and comparison.beats(other, found.weights, 0))
+    }
+    :no_mixture => false
+    :too_coarse => not batch.is_made_of(other)
+    :kept_weights => not could_be_rework
+    :gave_up => not (could_be_rework and is_the_swap)
+  }
+}
+
 // Ignores any material in `keep` that the swap doesn't list.
 pub fn rework(
   catalog: Catalog,
@@ -50,6 +108,38 @@ pub fn rework(
   limits: [Limit],
   batch: Batch,
 ) -> Rework fails Problem {
+  spec old_weights = swapped.original.weights()
+  spec swap_weights = swapped.recipe.weights()
+  spec before = Chemistry { catalog, materials: swapped.original.materials() }
+  spec after = Chemistry { catalog, materials: swapped.recipe.materials() }
+  spec comparison = Comparison { original: before, given: old_weights, mixed: after }
+  spec kept = which_are_kept(catalog, swapped.recipe.ingredients, keep)
+
+  claim terminates
+  claim succeeds
+    == (can_be_judged(before, old_weights, limits) and can_be_judged(after, swap_weights, limits))
+  claim if succeeds {
+    result.original.is_right(Comparison { ..comparison, mixed: before }, limits, old_weights)
+      and result.swapped.is_right(comparison, limits, swap_weights)
+  }
+
+  // A rework adds up to the batch, passes as it will be weighed, and has the kept weights.
+  claim if succeeds and result.outcome is :found(found) {
+    batch.is_made_of(found.weights)
+      and meets(limits, after, found.weights)
+      and has_kept_weights(found.weights, swap_weights, kept, batch)
+      and found.profile.is_right(comparison, limits, found.weights)
+  }
+
+  // The potter is only told to stop looking when there's nothing, or nothing closer, to find.
+  claim if succeeds {
+    every other: List<Weight> {
+      if meets(limits, after, other) {
+        result.outcome.allows_for(other, comparison, swap_weights, kept, batch)
+      }
+    }
+  }
+
   given = swapped.original.weights()
   old_blend = Blend(catalog, swapped.original.materials())
   original = Mixer(catalog, old_blend, limits, old_blend, given).profile(given)
@@ -59,7 +149,7 @@ pub fn rework(
   plain = mixer.profile(weights)
 
   ingredients = swapped.recipe.ingredients
-  are_kept = ingredients.map(ingredient => is_kept(catalog, ingredient, keep))
+  are_kept = which_are_kept(catalog, ingredients, keep)
   oxides = catalog.all_oxides().filter(oxide => original.lists(oxide) or plain.lists(oxide))
   Rework {
     original,
@@ -72,7 +162,16 @@ pub fn rework(
 }
 
 // Judges any weights of one blend, and compares them with the old glaze.
-data Mixer { blend: Blend, judge: Judge, target: Target }
+type Mixer {
+  blend: Blend,
+  judge: Judge,
+  target: Target,
+  comparison: ProofOnly<Comparison>,
+  limits: ProofOnly<List<Limit>>,
+}
+  claim identical(@blend.chemistry, @comparison.mixed)
+  claim @judge.follows(@comparison.mixed) and @judge.rules.map(rule => rule.limit) == @limits
+  claim @target.follows(@comparison)
 
 fn Mixer.new(
   catalog: Catalog,
@@ -81,14 +180,28 @@ fn Mixer.new(
   old_blend: Blend,
   given: [Weight],
 ) -> Mixer fails Problem {
+  spec comparison = Comparison { original: old_blend.chemistry, given, mixed: blend.chemistry }
+
+  proved require given.size == old_blend.materials.size, identical(catalog, blend.chemistry.catalog)
+  claim succeeds == are_usable(limits, catalog)
+  claim if succeeds {
+    identical(result.comparison, comparison) and result.limits == limits
+  }
+
   Mixer {
     blend,
     judge: Judge(catalog, blend, limits),
     target: Target(catalog, old_blend, given, blend),
+    comparison: proof_only(comparison),
+    limits: proof_only(limits),
   }
 }
 
 fn Mixer.profile(self, weights: [Weight]) -> Profile fails Problem {
+  proved require weights.size == @comparison.mixed.materials.size
+  claim succeeds == (@comparison.mixed.moles(:fluxes, weights) > 0)
+  claim if succeeds { result.is_right(@comparison, @limits, weights) }
+
   Profile {
     formula: @blend.formula(weights),
     verdict: @judge.verdict(weights),
@@ -97,48 +210,160 @@ fn Mixer.profile(self, weights: [Weight]) -> Profile fails Problem {
 }
 
 fn Mixer.best_batch(self, weights: [Weight], are_kept: [Bool], batch: Batch) -> Outcome {
+  proved require weights.size == @comparison.mixed.materials.size, are_kept.size == weights.size
+  claim if result is :found(found) {
+    batch.is_made_of(found.weights)
+      and meets(@limits, @comparison.mixed, found.weights)
+      and has_kept_weights(found.weights, weights, are_kept, batch)
+      and found.profile.is_right(@comparison, @limits, found.weights)
+  }
+
+  claim every other: List<Weight> {
+    if meets(@limits, @comparison.mixed, other) {
+      result.allows_for(other, @comparison, weights, are_kept, batch)
+    }
+  }
+
+  proof allows_what_meets(@judge, @limits, @comparison.mixed)
+
   // allow(slow-guard): one more pass over the weights costs nothing beside the search.
   if closest(@judge, weights, batch, max_tries: 0) is :no_mixture { return :no_mixture }
+  outcome = @search(weights, are_kept, batch)
 
-  match @search(weights, region_for(weights, are_kept, batch), batch) {
+  // The kept weights aren't to blame if no batch would pass without them.
+  none_kept = List.filled(weights.size, false)
+  if outcome is :kept_weights and @search(weights, none_kept, batch) is :too_coarse {
+    :too_coarse
+  } else {
+    outcome
+  }
+}
+
+fn Mixer.search(self, weights: [Weight], are_kept: [Bool], batch: Batch) -> Outcome {
+  proved require weights.size == @comparison.mixed.materials.size, are_kept.size == weights.size
+  claim if result is :found(found) {
+    batch.is_sound(@judge, found.weights)
+      and has_kept_weights(found.weights, weights, are_kept, batch)
+      and found.profile.is_right(@comparison, @limits, found.weights)
+  }
+
+  claim every other: List<Weight> {
+    if other.size == weights.size and @judge.allows(other) {
+      result.allows_for(other, @comparison, weights, are_kept, batch)
+    }
+  }
+
+  goal = @goal(weights, are_kept, batch)
+  match refine(goal, default_max_tries) {
     :found(steps, closer_may_exist) => {
       found = batch.weigh(@judge, steps) else panic("the search broke a limit")
+      prove batch.weighing(found).steps == steps
       profile = @profile(found) catch _ { panic("a batch that passes has some flux") }
       :found(Reworked { weights: found, profile, closer_may_exist })
     }
-    :ruled_out => {
-      anywhere = Region.up_to(batch.step_count(), weights.size)
-      if are_kept.has(true) and @search(weights, anywhere, batch) is not :ruled_out {
-        :kept_weights
-      } else {
-        :too_coarse
-      }
-    }
+    :ruled_out => if are_kept.has(true) { :kept_weights } else { :too_coarse }
     :gave_up => :gave_up
   }
 }
 
-fn Mixer.search(self, weights: [Weight], bounds: Region, batch: Batch) -> refine.Outcome {
-  start = split_by_weights(batch.step_count(), weights.map(weight => weight.units))
-    else panic("an ingredient weighs something")
-  goal = Goal {
-    limits: constraints_of(@judge),
-    bounds,
-    difference: @target.on_steps(batch.step),
-    start,
+// Restates the job for the search, which counts in steps.
+fn Mixer.goal(self, weights: [Weight], are_kept: [Bool], batch: Batch) -> Goal {
+  proved require weights.size == @comparison.mixed.materials.size, are_kept.size == weights.size
+  claim result.start.sum() == batch.step_count()
+  claim every other: List<Weight> {
+    if batch.is_sound(@judge, other) {
+      steps = batch.weighing(other).steps
+      result.admits(steps) == has_kept_weights(other, weights, are_kept, batch)
+        and result.difference.numerator(steps) == @comparison.numerator(other)
+        and result.difference.denominator.room(steps) == @comparison.denominator(other)
+        and (steps == result.start
+          or not is_scaled(weights, other, batch.size.units, weights.sum(weight => weight.units)))
+    }
   }
 
-  refine(goal, default_max_tries)
+  Goal {
+    limits: constraints_of(@judge),
+    bounds: region_for(weights, are_kept, batch),
+    difference: @target.on_steps(batch.step),
+    start: scaled_steps(weights, batch),
+  }
+}
+
+fn scaled_steps(weights: [Weight], batch: Batch) -> List<Int> {
+  claim result.size == weights.size and result.sum() == batch.step_count()
+  claim every other: List<Weight> {
+    if batch.is_made_of(other)
+        and is_scaled(weights, other, batch.size.units, weights.sum(weight => weight.units)) {
+      batch.weighing(other).steps == result
+    }
+  }
+
+  units = weights.map(weight => weight.units)
+  steps = split_by_weights(batch.step_count(), units) else panic("an ingredient weighs something")
+  spec total = weights.sum(weight => weight.units)
+  prove total == units.sum()
+  prove every other: List<Weight> {
+    if batch.is_made_of(other) and is_scaled(weights, other, batch.size.units, total) {
+      batch.weighing(other).steps == steps
+    }
+  } by {
+    spec exact = batch.weighing(other).steps
+    prove every i in 0..steps.size { exact[i] == steps[i] } by {
+      whole_share_is_exact(
+        steps[i],
+        exact[i],
+        units[i],
+        total,
+        batch.step_count(),
+        batch.step.units,
+      )
+    }
+  }
+
+  steps
+}
+
+proof fn whole_share_is_exact(
+  rounded: Int,
+  exact: Int,
+  weight: Int,
+  total: Int,
+  count: Int,
+  step: Int,
+) {
+  require step > 0, total > 0, exact * step * total == weight * (count * step)
+  require (rounded - 1) * total < weight * count < (rounded + 1) * total
+  claim rounded == exact
+
+  prove exact * total == weight * count
+}
+
+pub fn which_are_kept(catalog: Catalog, ingredients: [Ingredient], keep: [Text]) -> List<Bool> {
+  claim result.size == ingredients.size
+  claim every at, ingredient in ingredients { result[at] == is_kept(catalog, ingredient, keep) }
+
+  ingredients.map(ingredient => is_kept(catalog, ingredient, keep))
 }
 
 // Any amount of a material with no oxides gives the same formula, so the search mustn't choose it.
 fn is_kept(catalog: Catalog, ingredient: Ingredient, keep: [Text]) -> Bool {
+  claim result
+    == (contents_of(catalog, ingredient.material).size == 0
+      or any name in keep { ingredient.is_called(name) })
+
   analysis = catalog.analysis(ingredient.material) else panic("every material has an analysis")
   analysis.contents.all(content => content.percent == 0)
     or keep.any(name => ingredient.is_called(name))
 }
 
 fn region_for(weights: [Weight], are_kept: [Bool], batch: Batch) -> Region {
+  proved require are_kept.size == weights.size
+  claim every other: List<Weight> {
+    if batch.is_made_of(other) {
+      result.holds(batch.weighing(other).steps) == has_kept_weights(other, weights, are_kept, batch)
+    }
+  }
+
   var region = Region.up_to(batch.step_count(), weights.size)
   total = weights.sum(weight => i128(weight.units))
   for at, weight in weights {
@@ -152,6 +377,13 @@ fn region_for(weights: [Weight], are_kept: [Bool], batch: Batch) -> Region {
 
 // The nearest number of steps to a weight's share, with halves rounded up. A trace isn't lost.
 fn kept_steps(weight: Weight, total: i128, step_count: Int) -> Int {
+  proved require weight.units <= total, step_count > 0
+  claim result == steps_to_keep(weight.units, total, step_count)
+
+  // A colorant is never dropped or brought in, and never moves by a whole step.
+  claim (result == 0) == (weight == 0)
+  claim if weight > 0 { (result * total - step_count * weight.units).abs() < total }
+
   if weight == 0 { return 0 }
   max(Int((i128(step_count) * weight.units + total / 2) / total), 1)
 }

@@ -29,9 +29,14 @@ pub type Swap {
   pub readonly replaced: Text,  // It's spelled as in the original.
   pub readonly recipe: Recipe,
 }
+  claim every ingredient in @recipe.ingredients {
+    name_key(ingredient.material) != name_key(@replaced)
+  }
 
 // The first new material gets the old one's weight. Any that the recipe doesn't list come last.
 pub fn Swap.new(original: Recipe, old_material: Str, new_materials: [Text]) -> Swap fails BadSwap {
+  claim if succeeds { name_key(result.replaced) == name_key(old_material) }
+
   check_offer(old_material, new_materials)
   listed = merged(original.name, original.ingredients)
   replaced = listed.ingredient(old_material) else fail :not_listed(old_material, original.name)

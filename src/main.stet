@@ -146,6 +146,8 @@ fn rework_recipe(
   firing: Firing,
   batch: Batch,
 ) -> (Outcome, Text) {
+  claim result.0 == :no_verdict or result.1.ends_with(report.caution)
+
   answer = rework(catalog, swapped, keep, firing.limits, batch) catch problem {
     return (:no_verdict, report.describe_swap_problem(swapped, firing.name, problem))
   }
