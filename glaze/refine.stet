@@ -1,5 +1,7 @@
 // Looks for whole numbers of steps that meet some limits with the least difference, by branch and
 // bound. A guide proposes each answer, and each reason to rule some out. Exact arithmetic decides.
+part refine_lemmas
+
 import big { Integer }
 import ./constraints { Constraint, Ratio, Region, are_met, rules_out_ratio, rules_out_region }
 import ./guide { Advice, Cut, Group, Guide, unit }
@@ -40,13 +42,6 @@ pub spec fn Outcome.is_true_of(self, goal: Goal) -> Bool {
 
 // The score is the difference in the guide's units, rounded up.
 data Candidate { steps: List<Int>, score: Integer }
-
-spec fn Candidate.is_right(self, goal: Goal) -> Bool {
-  goal.admits(@steps)
-    and goal.difference.denominator.room(@steps) > 0
-    and goal.difference.is_at_most(@steps, @score.value(), unit)
-    and not goal.difference.is_at_most(@steps, @score.value() - 1, unit)
-}
 
 // A difference of 0.005, as a score.
 const tolerance = unit / 200
@@ -159,73 +154,6 @@ fn Goal.constraints_within(self, cuts: [Cut], groups: [Group]) -> List<Constrain
   with_total(@limits, @start) + cuts.map(cut => constraint_for(cut, groups))
 }
 
-proof fn rivals_only_dwindle(goal: Goal, found: Candidate, best: Candidate?) {
-  require found.improves_on(best)
-  claim every steps: List<Int> {
-    if may_beat(goal, steps, found) { may_beat(goal, steps, best) }
-  }
-}
-
-proof fn stays_ahead(goal: Goal, initial: Candidate?, found: Candidate) {
-  require found.is_right(goal)
-  claim if initial is some(was)
-      and was.is_right(goal)
-      and (found == was or found.score.value() < was.score.value()) {
-    not goal.beats(was.steps, found.steps, 0)
-  }
-
-  if initial is some(was) { scores_less(goal, was.steps, found, 0) }
-}
-
-spec fn may_beat(goal: Goal, steps: [Int], best: Candidate?) -> Bool {
-  found = best else return true
-  goal.difference.denominator.room(steps) > 0
-    and goal.difference.is_at_most(steps, found.score.value() - tolerance, unit)
-}
-
-spec fn holds_every_rival(
-  parts: [List<Cut>],
-  groups: [Group],
-  goal: Goal,
-  best: Candidate?,
-) -> Bool {
-  every steps: List<Int> {
-    if goal.admits(steps) and may_beat(goal, steps, best) {
-      any cuts in parts { is_within(steps, cuts, groups) }
-    }
-  }
-}
-
-proof fn scores_less(goal: Goal, steps: [Int], found: Candidate, thousandths: Int) {
-  require found.is_right(goal)
-  claim if goal.beats(steps, found.steps, thousandths) {
-    goal.difference.is_at_most(steps, found.score.value() - unit / 1000 * thousandths, unit)
-  }
-
-  spec ratio = goal.difference
-  below_the_cutoff(
-    ratio.numerator(steps),
-    ratio.denominator.room(steps),
-    ratio.numerator(found.steps),
-    ratio.denominator.room(found.steps),
-    thousandths,
-    found.score.value(),
-  )
-}
-
-proof fn below_the_cutoff(
-  a: Int,
-  a_under: Int,
-  b: Int,
-  b_under: Int,
-  thousandths: Int,
-  score: Int,
-) {
-  claim if is_below(a, a_under, b, b_under, thousandths) and unit * b <= score * b_under {
-    unit * a <= (score - unit / 1000 * thousandths) * a_under
-  }
-}
-
 fn Candidate.improves_on(self, best: Candidate?) -> Bool {
   other = best else return true
   @score.compare(other.score) < 0
@@ -244,20 +172,6 @@ fn Goal.is_ruled_out(self, applying: [Constraint], cutoff: Integer?, advice: Adv
       and rules_out_ratio(applying, multipliers, @bounds, @difference, signs, most, unit)
     :promising(_) => false
   }
-}
-
-spec fn is_within(steps: [Int], cuts: [Cut], groups: [Group]) -> Bool {
-  every cut in cuts {
-    (steps_in(steps, groups, cut.group) > cut.count) == cut.is_above
-  }
-}
-
-spec fn steps_in(steps: [Int], groups: [Group], group: Size) -> Int {
-  range_list(0, steps.size).sum(i => membership(groups, group, i) * steps[i])
-}
-
-spec fn membership(groups: [Group], group: Size, material: Int) -> Int {
-  if group < groups.size and groups[group].members.get(material) == true { 1 } else { 0 }
 }
 
 // Returns the parts on either side of a cut. Its own side comes last, so that it's tried first.
