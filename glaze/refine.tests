@@ -106,6 +106,11 @@ test "running out of work rules nothing out" {
   expect refine(goal, 0, max_work: 0) == :gave_up
 }
 
+test "the exact search can settle what the guided one left open" {
+  goal = Goal { ..goal_of(pair, 1), bounds: Region { fewest: [3, 6], most: [8, 8] } }
+  expect refine(goal, 2_000, max_work: 0) == :ruled_out
+}
+
 test "bad advice rules nothing out" {
   goal = goal_of(pair, 1)
   applying = with_total(goal.limits, [2, 6])

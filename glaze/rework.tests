@@ -74,3 +74,22 @@ test "an oxide is missed only if the old glaze had some" {
   expect with_soda(clear, [], cone_10, tile).unsupplied.map(oxide => oxide.name) == ["K2O"]
   expect with_soda(recipe_of(leach, [0, 3, 2, 1]), [], cone_10, tile).unsupplied.is_empty()
 }
+
+test "the largest batch in the smallest steps, with nothing kept or everything" {
+  batch = Batch { size: 9_223_372_036_854.775807, step: 0.000001 }
+  heavy = recipe_of(leach, List.filled(4, Weight(9_000_000_000_000)))
+  free = with_soda(heavy, [], cone_10, batch).found()
+  expect free.weights.sum() == batch.size and not free.closer_may_exist
+
+  // Each quarter rounds up, so together they're more than the batch.
+  expect with_soda(heavy, leach + ["Soda Spar"], [Limit { oxides: ["CaO"] }], batch).outcome
+    == :kept_weights
+}
+
+test "a swap for an identical material comes back unchanged" {
+  var catalog = shelf()
+  catalog.add_material("Flint", Analysis { contents: [Content { oxide: "SiO2", percent: 100 }] })
+  batch = Batch { size: 500, step: each(5, 0.01) }
+  expect rework(catalog, Swap(clear, "Silica", ["Flint"]), [], cone_10, batch).found().weights
+    == [200, 100, 50, 150]
+}
