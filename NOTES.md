@@ -38,7 +38,7 @@ None.
 - A refusal gives one reason. A missing analysis comes first, and then an analysis that doesn't add
   up. That one names each such material once, in the recipe's order, with its exact total.
 - Colorants and other additions are ordinary ingredients. They count toward the batch size, and a
-  suggestion may change them or leave them out.
+  suggestion may change them or leave them out. So may a rework, unless they're kept.
 - Names match whatever their case, the kind or number of spaces between their words, and any
   characters that can't be seen. A name that differs in any other way is another name.
 - Two firings, or two recipes, that would match only with all their spaces removed are a mistake,
@@ -67,3 +67,6 @@ None.
 - The kept weights are blamed when they rule out every batch, unless the search shows that none would
   pass without them either.
 - A swap whose added weights come to more than about 9.2 trillion is a mistake in the input.
+- A rework's search stops after a fixed amount of arithmetic, or where floating point is too coarse to
+  settle a part of it, as with a mere trace of flux. Either way I'm told that a closer batch may exist.
+  If it has no batch by then, I'm told only that one may exist.
