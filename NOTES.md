@@ -1,7 +1,13 @@
 # Notes
 
 ## Open questions
-None.
+- **What should I get when a bucket's rounding doesn't pass?** Tiles lie just inside a limit, so it's
+  common: New Clear at Cone 10, in a bucket of 5000 in steps of 10, would have too much SiO2. Rule 6
+  outranks the rounding that I asked for, so today that column has no weights, and a line says why.
+  Another rounding might pass, but none is tried.
+- **Should a bucket protect a kept material?** Today it's rounded like any other, so one that comes to
+  less than a bucket step may be given as 0. Rules 10 and 13 to 15 are taken to be about the tile or
+  the rework itself, and not its bucket.
 
 ## Rules that always hold
 1. My glaze passes only if every one of my limits is met, and what's called high or low really is.
@@ -9,8 +15,8 @@ None.
 3. If a material has no analysis, or one whose oxides and LOI add up to under 95 or over 105, I get
    no verdict, range, suggestion or rework for a recipe that lists it.
 4. Every weight in an ingredient's range passes, and no weight outside it does.
-5. Suggested weights add up exactly to my batch size.
-6. Suggested weights still pass after they're rounded for my scale.
+5. Suggested weights add up exactly to my batch size, and a bucket's to the bucket's size.
+6. Suggested weights still pass after they're rounded for my scale. That includes a bucket's.
 7. No result ever tells me that a glaze is food safe.
 8. Every proportion is the one that my analyses and molecular weights give.
 9. If each of my recipe's materials has an analysis that adds up to between 95 and 105, and I've
@@ -23,6 +29,7 @@ None.
 14. A rework has none of the old material, and exactly the kept weights. Rules 3, 5 to 9 and 11 hold
     for it as they do for a suggestion.
 15. If the swap, scaled to my batch, could be the rework, then the rework's difference is no greater.
+16. Asking for a bucket changes nothing else in a report, nor its exit code.
 
 ## Other rules
 - I say which oxides are fluxes, beside their molecular weights. No chemistry is built in.
@@ -70,3 +77,6 @@ None.
 - A rework's search stops after a fixed amount of arithmetic, or where floating point is too coarse to
   settle a part of it, as with a mere trace of flux. Either way I'm told that a closer batch may exist.
   If it has no batch by then, I'm told only that one may exist.
+- A bucket's column that wouldn't pass keeps its place, with "-" for each weight. One line under the
+  table names all such columns, and advises a larger bucket or a finer bucket step. If a limit above 0
+  has no width, it gives the advice about that instead.
