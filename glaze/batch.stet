@@ -7,6 +7,7 @@ import ./catalog { Weight }
 import ./constraints { Constraint, Weighing, are_met, follows_from, in_lowest_terms }
 import ./leeway { Range, permissible_range }
 import ./limits { Judge }
+import ./linear { is_scaled }
 import ./search
 import ./simplex { Stalled }
 
@@ -241,4 +242,55 @@ internal spec fn Batch.weighing(self, weights: List<Weight>) -> Weighing {
     weight => weight.units,
   )
   Weighing { weights, steps, step: @step.units }
+}
+
+// Shares the batch's steps out in proportion to the weights. Each share is rounded down, and the
+// steps that are left go to those that lost the most, or on a tie to the first.
+internal fn scaled_steps(weights: [Weight], batch: Batch) -> List<Int> {
+  claim result.size == weights.size and result.sum() == batch.step_count()
+  claim every other: List<Weight> {
+    if batch.is_made_of(other)
+        and is_scaled(weights, other, batch.size.units, weights.sum(weight => weight.units)) {
+      batch.weighing(other).steps == result
+    }
+  }
+
+  units = weights.map(weight => weight.units)
+  steps = split_by_weights(batch.step_count(), units) else panic("an ingredient weighs something")
+  spec total = weights.sum(weight => weight.units)
+  prove total == units.sum()
+  prove every other: List<Weight> {
+    if batch.is_made_of(other) and is_scaled(weights, other, batch.size.units, total) {
+      batch.weighing(other).steps == steps
+    }
+  } by {
+    spec exact = batch.weighing(other).steps
+    prove every i in 0..steps.size { exact[i] == steps[i] } by {
+      whole_share_is_exact(
+        steps[i],
+        exact[i],
+        units[i],
+        total,
+        batch.step_count(),
+        batch.step.units,
+      )
+    }
+  }
+
+  steps
+}
+
+proof fn whole_share_is_exact(
+  rounded: Int,
+  exact: Int,
+  weight: Int,
+  total: Int,
+  count: Int,
+  step: Int,
+) {
+  require step > 0, total > 0, exact * step * total == weight * (count * step)
+  require (rounded - 1) * total < weight * count < (rounded + 1) * total
+  claim rounded == exact
+
+  prove exact * total == weight * count
 }

@@ -1,8 +1,7 @@
 // Gets an old glaze back, as nearly as its swap's materials and the potter's limits allow.
 pub module
 
-import decimal { split_by_weights }
-import ./batch { Batch, closest, constraints_of, default_max_tries }
+import ./batch { Batch, closest, constraints_of, default_max_tries, scaled_steps }
 import ./catalog { Catalog, Oxide, Weight }
 import ./chemistry { Chemistry }
 import ./formula { Blend, Problem, Proportion, Term, is_formula }
@@ -267,53 +266,4 @@ fn Mixer.goal(self, weights: [Weight], are_kept: [Bool], batch: Batch) -> Goal {
     difference: @target.on_steps(batch.step),
     start: scaled_steps(weights, batch),
   }
-}
-
-fn scaled_steps(weights: [Weight], batch: Batch) -> List<Int> {
-  claim result.size == weights.size and result.sum() == batch.step_count()
-  claim every other: List<Weight> {
-    if batch.is_made_of(other)
-        and is_scaled(weights, other, batch.size.units, weights.sum(weight => weight.units)) {
-      batch.weighing(other).steps == result
-    }
-  }
-
-  units = weights.map(weight => weight.units)
-  steps = split_by_weights(batch.step_count(), units) else panic("an ingredient weighs something")
-  spec total = weights.sum(weight => weight.units)
-  prove total == units.sum()
-  prove every other: List<Weight> {
-    if batch.is_made_of(other) and is_scaled(weights, other, batch.size.units, total) {
-      batch.weighing(other).steps == steps
-    }
-  } by {
-    spec exact = batch.weighing(other).steps
-    prove every i in 0..steps.size { exact[i] == steps[i] } by {
-      whole_share_is_exact(
-        steps[i],
-        exact[i],
-        units[i],
-        total,
-        batch.step_count(),
-        batch.step.units,
-      )
-    }
-  }
-
-  steps
-}
-
-proof fn whole_share_is_exact(
-  rounded: Int,
-  exact: Int,
-  weight: Int,
-  total: Int,
-  count: Int,
-  step: Int,
-) {
-  require step > 0, total > 0, exact * step * total == weight * (count * step)
-  require (rounded - 1) * total < weight * count < (rounded + 1) * total
-  claim rounded == exact
-
-  prove exact * total == weight * count
 }
