@@ -5,6 +5,7 @@ import decimal
 import printf { replace_control_chars }
 import unicode { Align, format_table }
 import ./batch { Batch, Closest }
+import ./bucket { Bucket }
 import ./catalog { Number, Oxide, Weight }
 import ./formula { Places, Problem, Term }
 import ./glaze { Assessment, Recipe }
@@ -16,7 +17,13 @@ import ./swap { Swap }
 pub const caution: Str =
   "These limits say nothing about food safety. That takes laboratory tests of fired ware.\n"
 
-pub fn describe(recipe: Recipe, firing: Str, batch: Batch, assessment: Assessment) -> Text {
+pub fn describe(
+  recipe: Recipe,
+  firing: Str,
+  batch: Batch,
+  assessment: Assessment,
+  bucket: Bucket? = none,
+) -> Text {
   claim result.ends_with(caution)
 
   outcome: Str = if assessment.verdict.passes() {
@@ -25,13 +32,23 @@ pub fn describe(recipe: Recipe, firing: Str, batch: Batch, assessment: Assessmen
     "outside the limits"
   }
 
-  sections = [
+  tiles = tiles_of(recipe, assessment)
+  var sections: List<Text> = [
     headline(recipe, firing, outcome),
     formula_lines(assessment.formula),
     findings_table(assessment.verdict.findings),
     ranges_table(recipe, assessment.ranges),
-    suggestions(recipe, batch, assessment),
+    suggestions(recipe, batch, assessment, tiles),
   ]
+  if bucket is some(asked) and not tiles.is_empty() {
+    columns = List.filled_by(tiles.size, at => BucketColumn {
+      title: "#{at + 1}",
+      weights: asked.scale(tiles[at].weights),
+    })
+
+    sections.push(bucket_section("Tile", recipe, asked.batch, columns, assessment.verdict))
+  }
+
   "{sections.join("\n")}\n{caution}"
 }
 
@@ -119,7 +136,7 @@ fn fourth_digit(weight: Weight) -> Int { 10.pow(max("{weight.units}".size - 4, 0
 
 data Tile { title: Text, weights: List<Weight> }
 
-fn suggestions(recipe: Recipe, batch: Batch, assessment: Assessment) -> Text {
+fn tiles_of(recipe: Recipe, assessment: Assessment) -> List<Tile> {
   var tiles = List<Tile>()
   if assessment.nearest_suggestion(recipe) is some(weights) {
     tiles.push(Tile { title: "the closest found to the recipe", weights })
@@ -130,6 +147,10 @@ fn suggestions(recipe: Recipe, batch: Batch, assessment: Assessment) -> Text {
     tiles.push(Tile { title, weights: change.weights })
   }
 
+  tiles
+}
+
+fn suggestions(recipe: Recipe, batch: Batch, assessment: Assessment, tiles: [Tile]) -> Text {
   if tiles.is_empty() {
     return dead_end(assessment.closest, batch, assessment.verdict)
   }
@@ -155,9 +176,8 @@ fn dead_end(closest: Closest, batch: Batch, verdict: Verdict) -> Text {
 
 // A weighed batch of any size almost never meets a limit with no width. A ban is different, since
 // leaving a material out meets it exactly.
-fn advice_on(limits: [Limit]) -> Text {
-  exact = limits.first_where(limit => limit.min > 0 and limit.max == limit.min)
-    else return "Try a larger batch or a finer step."
+fn advice_on(limits: [Limit], usual: Str = "Try a larger batch or a finer step.") -> Text {
+  exact = limits.first_where(limit => limit.min > 0 and limit.max == limit.min) else return usual
   name = replace_control_chars(exact.name())
   "The limit on {name} has no width. Try moving its min and max apart."
 }
@@ -174,16 +194,29 @@ fn tiles_table(recipe: Recipe, batch: Batch, tiles: [Tile]) -> Text {
   text
 }
 
-pub fn describe_rework(swapped: Swap, firing: Str, batch: Batch, rework: Rework) -> Text {
+pub fn describe_rework(
+  swapped: Swap,
+  firing: Str,
+  batch: Batch,
+  rework: Rework,
+  bucket: Bucket? = none,
+) -> Text {
   claim result.ends_with(caution)
 
   outcome: Str = if rework.outcome is :found(_) { "reworked" } else { "no rework" }
-  sections = [
+  var sections: List<Text> = [
     headline(swapped.original, "{firing} without {swapped.replaced}", outcome),
     weights_table(swapped, batch, rework),
     oxides_table(rework),
     batch_sentence(batch, rework) + notes(rework),
   ]
+  if bucket is some(asked) and rework.outcome is :found(found) {
+    column = BucketColumn { title: "Rework", weights: asked.scale(found.weights) }
+    sections.push(
+      bucket_section("Ingredient", swapped.recipe, asked.batch, [column], found.profile.verdict)
+    )
+  }
+
   "{sections.join("\n")}\n{caution}"
 }
 
@@ -267,6 +300,36 @@ fn notes(rework: Rework) -> Text {
   }
 
   lines.map(line => replace_control_chars(line) + "\n").join("")
+}
+
+// A column has no weights if they wouldn't pass.
+data BucketColumn { title: Text, weights: List<Weight>? }
+
+fn bucket_section(
+  corner: Text,
+  recipe: Recipe,
+  bucket: Batch,
+  columns: [BucketColumn],
+  verdict: Verdict,
+) -> Text {
+  places = places_in(bucket.step)
+  var rows: List<List<Text>> = [[corner] + columns.map(column => column.title)]
+  for at, ingredient in recipe.ingredients {
+    cells =
+      columns.map(column => column.weights.map(weights => fixed(weights[at], places)) else "-")
+    rows.push([ingredient.material] + cells)
+  }
+
+  weights = format_table(rows, [Align.left] + List.filled(columns.size, Align.right))
+  "For a bucket of {size_text(bucket)}:\n{weights}{left_out_note(columns, verdict)}"
+}
+
+fn left_out_note(columns: [BucketColumn], verdict: Verdict) -> Text {
+  titles = columns.filter(column => column.weights is none).map(column => column.title)
+  if titles.is_empty() { return "" }
+  limits = verdict.findings.map(finding => finding.limit)
+  advice = advice_on(limits, "Try a larger bucket or a finer bucket step.")
+  "{titles.join(", ")}: no weights, since they wouldn't pass after rounding. {advice}\n"
 }
 
 fn span(least: Number, most: Number?) -> Text {

@@ -237,3 +237,91 @@ test "a kept material's name can't put a control character in a note" {
   expect not rework_report(["Silica"], [], (edit answer) => answer.kept = ["G\u{1b}um"])
     .contains("\u{1b}")
 }
+
+fn lime_report(limit: Limit, bucket: Batch?, silica: Weight = 60.08) -> Text {
+  recipe = recipe_of(["Whiting", "Silica"], [100, silica])
+  batch = Batch { size: 100, step: 0.1 }
+  assessment = assess(sample_catalog(), recipe, [limit], batch)
+  asked = bucket.map(size => Bucket(sample_catalog(), recipe, [limit], size))
+  describe(recipe, "Cone 10", batch, assessment, asked)
+}
+
+fn with_section(text: Str, section: Str) -> Text {
+  "{text.trim_suffix(caution)}{section}\n\n{caution}"
+}
+
+test "a bucket's section comes just before the caution, in its own step's places" {
+  expect lime_report(glass, Batch { size: 250, step: 0.25 })
+    == with_section(lime_report(glass, none), """
+      For a bucket of 250 in steps of 0.25:
+      Tile         #1      #2      #3
+      Whiting  113.50  113.50  113.50
+      Silica   136.50  136.50  136.50
+      """)
+}
+
+test "a bucket that wouldn't pass has no weights, and says why" {
+  expect lime_report(glass, Batch { size: 1100, step: 100 })
+    == with_section(lime_report(glass, none), """
+      For a bucket of 1100 in steps of 100:
+      Tile     #1  #2  #3
+      Whiting   -   -   -
+      Silica    -   -   -
+      #1, #2, #3: no weights, since they wouldn't pass after rounding. Try a larger bucket or a finer bucket step.
+      """)
+}
+
+// A limit of 1 on the only flux is met by any weights that have some, and this bucket has none.
+test "a bucket's advice is about the limit if it has no width" {
+  exact = Limit { oxides: ["CaO"], min: 1, max: 1 }
+  expect lime_report(exact, Batch { size: 1, step: 1 }, silica: 300)
+    .contains("rounding. The limit on CaO has no width. Try moving its min and max apart.\n")
+}
+
+test "a report with no tile gains no bucket" {
+  magnesia = Limit { oxides: ["MgO"], min: 0.1 }
+  expect lime_report(magnesia, Batch { size: 500, step: 1 }) == lime_report(magnesia, none)
+}
+
+test "any bucket adds one section, and changes nothing else" (
+  silica: Weight,
+  step: Weight,
+  count: u16,
+) {
+  size = step.units.checked_mul(Int(count)) else return
+  if size == 0 { return }
+  text = lime_report(glass, Batch { size: Weight.units(size), step }, silica)
+  section = text.split_text("\n\n").list()[5]
+  expect section.starts_with("For a bucket of ") and not section.contains("safe")
+  expect text == with_section(lime_report(glass, none, silica), section)
+}
+
+test "a rework's bucket follows its notes, and has no row for the old material" {
+  swapped = Swap(recipe_of(["Kaolin", "Whiting"], [1.5, 1]), "Kaolin", ["Silica"])
+  batch = Batch { size: 100, step: 1 }
+  answer = rework.rework(sample_catalog(), swapped, ["Whiting"], [glass], batch)
+  (size, section) = each(
+    (
+      Batch { size: 2000, step: 10 },
+      """
+        For a bucket of 2000 in steps of 10:
+        Ingredient  Rework
+        Whiting        800
+        Silica        1200
+        """,
+    ),
+    (
+      Batch { size: 20, step: 10 },
+      """
+        For a bucket of 20 in steps of 10:
+        Ingredient  Rework
+        Whiting          -
+        Silica           -
+        Rework: no weights, since they wouldn't pass after rounding. Try a larger bucket or a finer bucket step.
+        """,
+    ),
+  )
+  bucket = Bucket(sample_catalog(), swapped.recipe, [glass], size)
+  expect describe_rework(swapped, "Cone 10", batch, answer, bucket)
+    == with_section(describe_rework(swapped, "Cone 10", batch, answer), section)
+}
