@@ -1,9 +1,10 @@
-// glaze FOLDER FIRING [RECIPE...] [--replace OLD --with NEW]
+// glaze FOLDER FIRING [RECIPE...] [--replace OLD --with NEW] [--bucket WEIGHT]
 import cli
 import glaze { Recipe, assess, can_be_judged }
 import io
 import system
 import glaze/batch { Batch, is_whole_steps }
+import glaze/bucket { Bucket }
 import glaze/catalog { Catalog, Weight }
 import glaze/chemistry { Chemistry }
 import glaze/limits { meets }
@@ -14,14 +15,16 @@ import glaze/swap { Swap }
 
 // Judges glaze recipes against your limits for one firing. It can't tell what is food safe.
 data Options {
-  folder: cli.File,     // holds oxides.csv, materials.csv, recipes.csv and limits.csv
-  firing: Text,         // as it's named in limits.csv
-  recipes: List<Text>,  // which recipes to judge, if not all of them
-  batch: Weight = 100,  // what suggested weights add up to
-  step: Weight = 0.1,   // the smallest weight that your scale shows
-  replaced: Text?,      // rework the recipes without this material
-  offered: List<Text>,  // what to use instead, of which the first gets its weight
-  kept: List<Text>,     // a material that keeps its share of a reworked batch
+  folder: cli.File,      // holds oxides.csv, materials.csv, recipes.csv and limits.csv
+  firing: Text,          // as it's named in limits.csv
+  recipes: List<Text>,   // which recipes to judge, if not all of them
+  batch: Weight = 100,   // what suggested weights add up to
+  step: Weight = 0.1,    // the smallest weight that your scale shows
+  replaced: Text?,       // rework the recipes without this material
+  offered: List<Text>,   // what to use instead, of which the first gets its weight
+  kept: List<Text>,      // a material that keeps its share of a reworked batch
+  bucket: Weight?,       // also scale each tile, or the rework, to this size
+  bucket_step: Weight?,  // the smallest weight that the bucket's scale shows, if not --step
 } where is_whole_steps(batch, step), "--batch must be a multiple of --step, and neither can be 0"
 
 Options is cli.Cli {
@@ -32,7 +35,9 @@ Options is cli.Cli {
   step as "--step WEIGHT",
   replaced as "--replace OLD",
   offered as "--with NEW",
-  kept as "--keep MATERIAL"
+  kept as "--keep MATERIAL",
+  bucket as "--bucket WEIGHT",
+  bucket_step as "--bucket-step WEIGHT"
 }
 
 // A run exits with the highest code of any of its recipes.
@@ -62,6 +67,28 @@ fn check_rework_options(options: Options) {
   if option_words.count(word => word.cut('=').0 == "--replace") > 1 {
     fail BadInput { message: "--replace can only be given once" }
   }
+}
+
+fn choose_bucket(options: Options) -> Batch? {
+  size = options.bucket else {
+    if options.bucket_step is none { return none }
+    fail BadInput { message: "--bucket-step needs --bucket" }
+  }
+
+  step = options.bucket_step else options.step
+  if size == 0 { fail BadInput { message: "--bucket can't be 0" } }
+  if step == 0 { fail BadInput { message: "--bucket-step can't be 0" } }
+  if not is_whole_steps(size, step) {
+    hint: Str = if options.bucket_step is none {
+      ", which is --step unless you give it"
+    } else {
+      ""
+    }
+
+    fail BadInput { message: "--bucket must be a multiple of --bucket-step{hint}" }
+  }
+
+  Batch { size, step }
 }
 
 fn read_studio(folder: Path) -> Studio {
@@ -95,7 +122,13 @@ fn choose_recipes(studio: Studio, names: [Text]) -> List<Recipe> {
   recipes
 }
 
-fn check_recipe(catalog: Catalog, recipe: Recipe, firing: Firing, batch: Batch) -> (Outcome, Text) {
+fn check_recipe(
+  catalog: Catalog,
+  recipe: Recipe,
+  firing: Firing,
+  batch: Batch,
+  bucket_size: Batch?,
+) -> (Outcome, Text) {
   spec chemistry = Chemistry { catalog, materials: recipe.materials() }
 
   claim if not can_be_judged(chemistry, recipe.weights(), firing.limits) {
@@ -113,7 +146,12 @@ fn check_recipe(catalog: Catalog, recipe: Recipe, firing: Firing, batch: Batch) 
   }
 
   outcome: Outcome = if assessment.verdict.passes() { :within_limits } else { :outside_limits }
-  (outcome, report.describe(recipe, firing.name, batch, assessment))
+  bucket = bucket_for(catalog, recipe, firing, bucket_size)
+  (outcome, report.describe(recipe, firing.name, batch, assessment, bucket))
+}
+
+fn bucket_for(catalog: Catalog, judged: Recipe, firing: Firing, size: Batch?) -> Bucket? {
+  Bucket(catalog, judged, firing.limits, try size) catch _ { panic("the recipe got a verdict") }
 }
 
 // Finds every mistake in the request before any report is printed.
@@ -145,6 +183,7 @@ fn rework_recipe(
   keep: [Text],
   firing: Firing,
   batch: Batch,
+  bucket_size: Batch?,
 ) -> (Outcome, Text) {
   claim result.0 == :no_verdict or result.1.ends_with(report.caution)
 
@@ -153,7 +192,8 @@ fn rework_recipe(
   }
 
   outcome: Outcome = if answer.outcome is :found(_) { :reworked } else { :no_rework }
-  (outcome, report.describe_rework(swapped, firing.name, batch, answer))
+  bucket = bucket_for(catalog, swapped.recipe, firing, bucket_size)
+  (outcome, report.describe_rework(swapped, firing.name, batch, answer, bucket))
 }
 
 // Prints each report as soon as it's ready, and returns the run's exit code.
@@ -171,6 +211,7 @@ fn print_reports<T>(subjects: [T], report_on: fn(T) -> (Outcome, Text)) -> u8 {
 
 fn run(options: Options) -> u8 {
   check_rework_options(options)
+  bucket = choose_bucket(options)
   studio = read_studio(options.folder.path())
   firing = choose_firing(studio, options.firing)
   batch = Batch { size: options.batch, step: options.step }
@@ -178,11 +219,11 @@ fn run(options: Options) -> u8 {
     swaps = choose_swaps(studio, old_material, options)
     print_reports(
       swaps,
-      swapped => rework_recipe(studio.catalog, swapped, options.kept, firing, batch),
+      swapped => rework_recipe(studio.catalog, swapped, options.kept, firing, batch, bucket),
     )
   } else {
     recipes = choose_recipes(studio, options.recipes)
-    print_reports(recipes, recipe => check_recipe(studio.catalog, recipe, firing, batch))
+    print_reports(recipes, recipe => check_recipe(studio.catalog, recipe, firing, batch, bucket))
   }
 }
 

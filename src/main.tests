@@ -384,3 +384,135 @@ test "a mistake in asking for a rework prints no report at all" with scenarios {
     }
   })
 }
+
+fn at_cone_10(arguments: Str) -> CommandResult { run_command("studio 'Cone 10' {arguments}") }
+
+// A bucket's section is the last before the caution.
+fn bucket_in(text: Str) -> Text { section(text, text.count("\n\n") - 1) }
+
+// The weights in a bucket's last column.
+fn bucket_weights(text: Str) -> Text {
+  bucket_in(text).lines()[2..].map(line => copy line.cut_last(' ').1 else "").join(" ")
+}
+
+test "a rework is scaled to a bucket" with scenarios {
+  with_tool(() => {
+    ending = """
+      For a bucket of 5000 in steps of 1:
+      Ingredient    Rework
+      Silica          1050
+      Whiting         1000
+      Kaolin           500
+      New Feldspar    2450
+
+      {report.caution}
+      """
+    expect with_new_feldspar("Clear --bucket 5000")
+      == CommandResult { exit_code: 0, stdout: clear_reworked.replace(report.caution, ending) }
+    expect bucket_weights(with_new_feldspar("Clear --bucket 4540 --bucket-step 10").stdout)
+      == "950 910 450 2230"
+  })
+}
+
+test "each tile is scaled to a bucket, under its own number" with scenarios {
+  with_tool(() => {
+    ran = at_cone_10("Gloss --bucket 750 --bucket-step 1")
+    expect ran.exit_code == 1 and ran.stdout.ends_with("""
+      #4: less Wollastonite
+      #5: more Kaolin
+
+      For a bucket of 750 in steps of 1:
+      Tile           #1   #2   #3   #4   #5
+      Feldspar      150  195  157  155  147
+      Boron Frit    150  139  122  154  147
+      Wollastonite  140  139  157  133  146
+      Kaolin        160  139  157  154  164
+      Silica        150  138  157  154  146
+
+      These limits say nothing about food safety. That takes laboratory tests of fired ware.
+
+      """)
+  })
+}
+
+test "a bucket's step is the batch's, unless it's given" with scenarios {
+  with_tool(() => {
+    fine = at_cone_10("'New Clear' --bucket 2500").stdout
+    expect bucket_in(fine).starts_with("For a bucket of 2500 in steps of 0.1:\n")
+    expect bucket_weights(fine) == "1025.0 677.5 517.5 280.0"
+
+    // Silica and Whiting tie for the one step that's left over.
+    expect bucket_weights(at_cone_10("'New Clear' --bucket 7500 --bucket-step 5").stdout)
+      == "3075 2035 1550 840"
+  })
+}
+
+test "a bucket may be smaller than the batch" with scenarios {
+  with_tool(() => {
+    ran = at_cone_10("Clear --bucket 12 --bucket-step 0.25")
+    expect ran.exit_code == 0 and row(bucket_in(ran.stdout), "Tile") == ["#1"]
+    expect bucket_weights(ran.stdout) == "4.75 3.50 2.50 1.25"
+  })
+}
+
+test "every rework gets its own bucket" with scenarios {
+  with_tool(() => {
+    ran = with_new_feldspar("--bucket 2500 --bucket-step 10")
+    [clear, gloss, ash] =
+      ran.stdout.split_text("\n{"-".repeat(72)}\n\n").list() else panic("three recipes list it")
+    expect ran.exit_code == 3
+    expect bucket_weights(clear) == "530 500 250 1220"
+    expect bucket_weights(gloss) == "480 500 550 350 620"
+    expect ash == with_new_feldspar("Ash").stdout
+  })
+}
+
+test "a bucket changes nothing where there's no tile or no rework" with scenarios {
+  command = each(
+    "studio 'Cone 6' Clear",
+    "studio 'Cone 10' Clear --replace Feldspar --with 'New Feldspar' --step 1 --keep Silica",
+  )
+  with_tool(() => {
+    before = run_command(command)
+    expect before.exit_code == 1 and run_command("{command} --bucket 5000") == before
+  })
+}
+
+// Rounded, #1, #2 and #4 would each have less than 0.37 of Al2O3.
+test "only the tiles that rounding would spoil get no bucket" with scenarios {
+  with_tool(() => {
+    ran = at_cone_10("Gloss --bucket 2500 --bucket-step 10")
+    expect ran.exit_code == 1 and bucket_in(ran.stdout) == """
+      For a bucket of 2500 in steps of 10:
+      Tile          #1  #2   #3  #4   #5
+      Feldspar       -   -  530   -  490
+      Boron Frit     -   -  410   -  490
+      Wollastonite   -   -  520   -  490
+      Kaolin         -   -  520   -  550
+      Silica         -   -  520   -  480
+      #1, #2, #4: no weights, since they wouldn't pass after rounding. Try a larger bucket or a finer bucket step.
+      """
+  })
+}
+
+test "a bucket that wouldn't pass doesn't change the exit code" with scenarios {
+  with_tool(() => {
+    too_coarse = "Clear --bucket 10 --bucket-step 10"
+    for ran in [at_cone_10(too_coarse), with_new_feldspar(too_coarse)] {
+      expect ran.exit_code == 0 and row(bucket_in(ran.stdout), "Silica") == ["-"]
+    }
+  })
+}
+
+test "a mistake in asking for a bucket prints no report at all" with scenarios {
+  with_tool(() => {
+    expect at_cone_10("--bucket-step 5") == refusal("--bucket-step needs --bucket")
+    expect at_cone_10("--bucket 0") == refusal("--bucket can't be 0")
+    expect at_cone_10("--bucket 5000 --bucket-step 0") == refusal("--bucket-step can't be 0")
+
+    uneven = "--bucket must be a multiple of --bucket-step"
+    expect at_cone_10("--bucket 5002 --bucket-step 5") == refusal(uneven)
+    expect at_cone_10("--bucket 250.5 --step 1")
+      == refusal("{uneven}, which is --step unless you give it")
+  })
+}
