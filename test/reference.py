@@ -9,6 +9,8 @@ import subprocess
 from decimal import Decimal
 from fractions import Fraction
 
+from buckets import LARGEST, check_bucket
+
 FLUXES = {"Li2O": "29.8814", "Na2O": "61.9789", "K2O": "94.196", "MgO": "40.3044", "CaO": "56.0774"}
 OTHERS = {"B2O3": "69.6182", "Al2O3": "101.9613", "Fe2O3": "159.6882", "SiO2": "60.0843"}
 OXIDES = FLUXES | OTHERS
@@ -148,18 +150,45 @@ def check_report(recipe, report, step):
     assert weight_off(recipe, columns[0]) == min(weight_off(recipe, column) for column in columns)
 
 
-def check_run(step, *options):
+def run(*options):
     ran = subprocess.run([os.environ["PROGRAM"], "studio", "hot", *options], capture_output=True, text=True)
     assert (ran.returncode, ran.stderr) == (1, ""), ran.stderr
-    for recipe, report in zip(RECIPES, re.split(r"\n\n-+\n\n", ran.stdout), strict=True):
+    return re.split(r"\n\n-+\n\n", ran.stdout)
+
+
+def check_run(step, *options):
+    reports = run(*options)
+    for recipe, report in zip(RECIPES, reports, strict=True):
         try:
             check_report(recipe, report, step)
         except AssertionError:
             print(report)
             raise
-    return ran.stdout
+    return reports
+
+
+def tiles_in(report):
+    rows = [row for row in cells(report.split("\n\n")[4]) if len(row) > 1]
+    if not rows:
+        return {}
+    names, *columns = zip(*rows)
+    return {title: dict(zip(names[1:], map(Fraction, weights))) for title, *weights in columns}
+
+
+def check_buckets(plain_reports, size, step):
+    given = []
+    for plain, report in zip(plain_reports, run("--bucket", size, "--bucket-step", step), strict=True):
+        try:
+            given += check_bucket(report, plain, tiles_in(plain), passes, size, step)
+        except AssertionError:
+            print(report)
+            raise
+    return set(given)
 
 
 save_studio()
-printed = check_run(Fraction("0.1")) + check_run(COARSE, "--step", str(COARSE))
+fine = check_run(Fraction("0.1"))
+printed = "".join(fine + check_run(COARSE, "--step", str(COARSE)))
 assert all(words in printed for words in ("No mixture", "No batch", ": more", ": less"))
+assert check_buckets(fine, "2500", "10") == check_buckets(fine, "12", "0.25") == {True, False}
+assert True in check_buckets(fine, *LARGEST)

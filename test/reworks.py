@@ -11,6 +11,7 @@ import subprocess
 import time
 from fractions import Fraction
 
+from buckets import LARGEST, check_bucket
 from shelf import MINERALS, OTHERS, OXIDES, SECONDS, save, save_catalog
 
 HALF = Fraction(1, 2)
@@ -119,6 +120,13 @@ class Case:
         assert notes == expected and "nothing about food safety" in caution
         return rework, sentence
 
+    def check_buckets(self, rework):
+        for size, step in [("2500", "10"), LARGEST]:
+            command = self.ran.args + [f"--bucket={size}", f"--bucket-step={step}"]
+            ran = subprocess.run(command, capture_output=True, text=True, timeout=SECONDS)
+            assert (ran.returncode, ran.stderr) == (self.ran.returncode, "")
+            check_bucket(ran.stdout, self.ran.stdout, {"Rework": rework} if rework else {}, self.passes, size, step)
+
     def check_every_batch(self, rework, sentence):
         picks = itertools.combinations_with_replacement(self.swap, self.step_count)
         passing = list(filter(self.passes, ({name: picked.count(name) for name in self.swap} for picked in picks)))
@@ -136,6 +144,7 @@ def check(case, tries_every_batch):
     try:
         rework, sentence = case.check_report()
         assert "may exist" not in sentence
+        case.check_buckets(rework)
         if tries_every_batch:
             case.check_every_batch(rework, sentence)
     except Exception:
