@@ -247,7 +247,13 @@ internal spec fn Batch.weighing(self, weights: List<Weight>) -> Weighing {
 // Shares the batch's steps out in proportion to the weights. Each share is rounded down, and the
 // steps that are left go to those that lost the most, or on a tie to the first.
 internal fn scaled_steps(weights: [Weight], batch: Batch) -> List<Int> {
+  spec total = weights.sum(weight => weight.units)
+
   claim result.size == weights.size and result.sum() == batch.step_count()
+  claim every at, weight in weights {
+    (result[at] - 1) * total < weight.units * batch.step_count() < (result[at] + 1) * total
+  }
+
   claim every other: List<Weight> {
     if batch.is_made_of(other)
         and is_scaled(weights, other, batch.size.units, weights.sum(weight => weight.units)) {
@@ -257,7 +263,6 @@ internal fn scaled_steps(weights: [Weight], batch: Batch) -> List<Int> {
 
   units = weights.map(weight => weight.units)
   steps = split_by_weights(batch.step_count(), units) else panic("an ingredient weighs something")
-  spec total = weights.sum(weight => weight.units)
   prove total == units.sum()
   prove every other: List<Weight> {
     if batch.is_made_of(other) and is_scaled(weights, other, batch.size.units, total) {

@@ -29,6 +29,10 @@ test "weights that rounding leaves with no flux aren't given" {
   expect bucket_of(["Whiting", "Silica"], any_flux, 1, 1).scale([40, 60]) is none
 }
 
+test "a tile that weighs nothing gets no bucket" {
+  expect bucket_of(leach, any_flux, 100, 1).scale([0, 0, 0, 0]) is none
+}
+
 test "a material without an analysis gets no bucket" {
   expect bucket_of(leach + ["Ash"], cone_10, 100, 1) fails Problem(:no_analysis(["Ash"]))
 }
