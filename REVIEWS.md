@@ -52,3 +52,55 @@ These aren't counted as bugs, but each could hurt.
 - Time: 5,000 recipes took 3 seconds, and a rework from 200 materials took 1. The slowest run took 30
   seconds, with 30 materials, 30 oxides and nine limits.
 - The library, with repeated materials and oxides, an empty recipe, and zero and huge tiles.
+
+## 2027-01-08, a second review, at f9b3b00
+One more bug was found. The code hasn't changed, so the one above still stands. Each case starts from
+a fresh copy of examples/studio, at Cone 10.
+
+### Bug: the closest tile gives a banned material's weight to a colorant that's listed first
+    cp -r examples/studio tmp/studio
+    echo 'Cone 10,B2O3,,0' >> tmp/studio/limits.csv
+    echo 'Iron,,,,,,,,100,,' >> tmp/studio/materials.csv
+    printf 'Celadon,%s\n' Iron,1 Feldspar,32 Silica,22 Whiting,16 Kaolin,9 'Boron Frit,20' \
+      >> tmp/studio/recipes.csv
+    tmp/main tmp/studio "Cone 10" Celadon
+
+- **Input:** a celadon with 1% of iron, whose frit has to go because an oxide is banned.
+- **Right answer:** a first tile that's still that glaze, with about 1 of Iron. No limit asks for more.
+  The report's own #2 just leaves the frit out, has Iron 1.3, and passes.
+- **What it did:** "#1: the closest found to the recipe" has **Iron 18.9**, Feldspar 32.0, Silica 22.0,
+  Whiting 18.1 and Kaolin 9.0, with no warning. With Iron's row moved to the end, #1 has Iron 1.0.
+- With Gum (LOI 100) in Iron's place, the tile is 18.9% gum. With Silica 26 and Kaolin 5 in the recipe,
+  the only tile has Iron 18.9.
+- **It's common in a sorted sheet.** Of 1,013 drawn recipes that had banned lead or barium and got a
+  tile, 85 had a colorant, opacifier or gum more than doubled, and raised by over 2 in 100, when their
+  rows were in alphabetical order. One went from Cobalt 0.2 to 16.4. With those rows last, none did.
+- **Why it counts:** the tile passes, it moves no more weight than #2, and NOTES.md lets a suggestion
+  change a colorant. But no potter would take 19 times the colorant, which no limit needs, for the
+  closest glaze to hers. She can't prevent it with `--keep`, which is only for reworks.
+
+### For the owner to decide
+1. **Two wide limits can act as a narrow one.** Set K2O+Na2O from 0.1 to 0.3 and CaO's max to 0.7.
+   The fluxes add up to 1, so that leaves almost no room. With `--step 0.5`, Kaolin 9, Feldspar 37,
+   Iron 1, Silica 30 and Whiting 22 gets only "one may exist", but gets a tile if Iron is listed first.
+   One drawn rework under such limits was told to try a larger batch or a finer step at all seven sizes
+   tried, up to 5000 in steps of 0.01. Nothing points to the two limits.
+2. **Ditto marks in a column of notes swallow a row.** Add a notes column to limits.csv, and type `"`
+   in it on lines 7 and 8. The limit on Al2O3 becomes part of line 7's note, and Gloss passes though
+   it's low. That's valid CSV, and every name is right.
+3. **A linked file is refused in a programmer's words.** If materials.csv is a link to a shared copy
+   outside the folder, she's told to edit package.stet, and "access is denied". README.md doesn't say so.
+4. **The library takes a bucket made for the wrong recipe.** Give the report of Clear's rework a bucket
+   made from the old recipe, and it judges the weights as other materials. It says that 5000 in steps
+   of 1 "wouldn't pass after rounding", though nothing is rounded.
+
+### What was tried
+- 3,000 drawn recipes and 3,000 reworks, with colorants, gum, bans and 11 limits, each also with its
+  rows reversed, and each recipe scaled by 37. With CaO's max at 0.8, no search gave up, and the order
+  moved no rework's difference by more than is allowed. At 0.7, four of each gave up, as in item 1.
+- 360,000 recipes of the example's materials in shuffled order, some with iron and gum, at three step
+  sizes. None gave up, and nothing panicked.
+- Shelves of 33 to 200 materials, with 21 oxides and up to 14 limits, some with no width. The slowest
+  verdict took 47 seconds, and the slowest rework 16, with four running at once.
+- Links, odd folder names, options before the folder, a full or closed output, each file pasted in
+  twice, rows and columns of totals, and a column of prices.
