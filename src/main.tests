@@ -148,8 +148,7 @@ test "a mistyped percent prevents a verdict, but a missing analysis comes first"
 test "a missing space in a firing's name is a mistake, whichever is asked about" with scenarios {
   firing = each("Cone 10", "Cone 6", "Cone10")
   with_tool(() => {
-    mistyped = limit_rows.replace("Cone 10,Al", "Cone10,Al").replace("Cone 10,Si", "Cone10,Si")
-    write_file("studio/limits.csv", mistyped)
+    write_file("studio/limits.csv", with_last_firings("Cone10"))
     expect run_command("studio '{firing}' 'new clear'")
       == refusal("limits.csv, line 8: Cone10 and Cone 10 differ only in spaces")
   })
@@ -164,13 +163,58 @@ test "a missing space in a recipe's name is a mistake, whichever is asked about"
   })
 }
 
-test "names that differ in more than spaces stay separate" with scenarios {
+test "names that differ in a numeral, a plus sign or a point stay separate" with scenarios {
   with_tool(() => {
-    renamed = recipe_rows.replace("New Clear", "Test 11").replace("Clear", "Test 1-1")
+    renamed = recipe_rows.replace("New Clear", "Iron 15").replace("Clear", "Iron 1.5")
     write_file("studio/recipes.csv", renamed)
-    write_file("studio/limits.csv", "{limit_rows}Cone 06,SiO2,1.5,2.5\n")
-    expect headlines("studio 'cone 10' 'test 1-1' 'test 11'")
-      == (1, ["Test 1-1 at Cone 10: within the limits", "Test 11 at Cone 10: outside the limits"])
+    write_file("studio/limits.csv", "{limit_rows}Cone 06,SiO2,1.5,2.5\nCone 6+,SiO2,2,3\n")
+    expect headlines("studio 'cone 10' 'iron 1.5' 'iron 15'")
+      == (1, ["Iron 1.5 at Cone 10: within the limits", "Iron 15 at Cone 10: outside the limits"])
+    expect run_command("studio raku")
+      == refusal("limits.csv has no limits for raku, only for Cone 6, Cone 10, Cone 06, Cone 6+")
+  })
+}
+
+// New Clear fails just the limits on lines 8 and 9.
+fn with_last_firings(name: Str) -> Text {
+  limit_rows.replace("Cone 10,Al", "{name},Al").replace("Cone 10,Si", "{name},Si")
+}
+
+test "a control character in a name loses no limit and no ingredient" with scenarios {
+  control = each("\u{1f}", "\u{0}", "\u{7f}", "\u{81}")
+  with_tool(() => {
+    before = at_cone_10("'New Clear'")
+    write_file("studio/limits.csv", with_last_firings("Cone 10{control}"))
+    expect at_cone_10("'New Clear'") == before and before.exit_code == 1
+
+    write_file("studio/recipes.csv", "{recipe_rows}Clear{control},Boron Frit,40\n")
+    ran = at_cone_10("Clear")
+    expect ran.exit_code == 1
+    expect row(ran.stdout, "Al2O3").join(" ") == "0.218 0.37 to 0.55 low"
+    expect row(ran.stdout, "SiO2").join(" ") == "2.823 3 to 4 low"
+  })
+}
+
+fn look_alikes(place: Str, later: Str, earlier: Str) -> CommandResult {
+  refusal("{place}: {later} and {earlier} differ only in punctuation or symbols")
+}
+
+test "names that differ only in punctuation or symbols are a mistake" with scenarios {
+  with_tool(() => {
+    for name in ["Cone-10", "Cone 10.", "Cone 10\u{2800}"] {
+      write_file("studio/limits.csv", with_last_firings(name))
+      expect at_cone_10("'New Clear'") == look_alikes("limits.csv, line 8", name, "Cone 10")
+    }
+
+    write_file("studio/limits.csv", with_last_firings("Cone 9–10").replace("Cone 10", "Cone 9-10"))
+    expect run_command("studio 'Cone 9-10' 'New Clear'")
+      == look_alikes("limits.csv, line 8", "Cone 9–10", "Cone 9-10")
+
+    renamed = recipe_rows.replace("\nClear", "\nVal's Clear")
+    write_file("studio/limits.csv", limit_rows)
+    write_file("studio/recipes.csv", "{renamed}Val’s Clear,Boron Frit,40\n")
+    expect at_cone_10("\"Val's Clear\"")
+      == look_alikes("recipes.csv, line 18", "Val’s Clear", "Val's Clear")
   })
 }
 
