@@ -212,3 +212,77 @@ test "spaces still count in a name that's asked for, and between a recipe and a 
   expect studio.recipe("Cone6") is not none and studio.recipe("Cone 6") is none
   expect studio.firing("Cone 6") is not none and studio.firing("Cone6") is none
 }
+
+// What becomes of a second row, when its name is typed in another way than the first's.
+type Fate = kept | refused | separate
+
+fn fate_of(first: Str, second: Str, in_limits: Bool) -> Fate {
+  (a, b) = (first.replace("\"", "\"\""), second.replace("\"", "\"\""))
+  files = if in_limits {
+    Files { ..sample, limits: "firing,oxide,min,max\n\"{a}\",CaO,1,\n\"{b}\",SiO2,2,\n" }
+  } else {
+    Files { ..sample, recipes: "recipe,material,weight\n\"{a}\",Whiting,1\n\"{b}\",Silica,2\n" }
+  }
+
+  studio = Studio.read(files) catch _ { return :refused }
+  rows = if in_limits {
+    studio.firing(first)?.limits.size
+  } else {
+    studio.recipe(first)?.ingredients.size
+  }
+
+  if rows == 2 { :kept } else { :separate }
+}
+
+const whole_names: List<Text> = ["Val's 9-6+", "Cone 10", "Iron 1.5"]
+
+test "no stray character, anywhere in a name, silently drops its row" {
+  (name, in_limits) = (each(whole_names), each(true, false))
+  for code in 0..0x3040 {
+    char = Char.of(u32(code)) else panic("these are below the surrogates")
+    if unicode.category(char).label[0] is 'L' | 'M' | 'N' or char == '+' { continue }
+
+    // ASCII and the control characters go in every place, and the rest take turns.
+    for at in 0..=name.size {
+      if code >= 0xa0 and at != code % (name.size + 1) { continue }
+      typed = "{name[..at]}{char}{name[at..]}"
+      if typed == "Cone 1.0" { continue }  // A point between digits means something.
+      expect fate_of(name, typed, in_limits) != :separate
+      expect fate_of(typed, name, in_limits) != :separate
+    }
+  }
+}
+
+test "every control character that isn't a space is ignored, anywhere in a name" {
+  for code in 0..0xa0 {
+    char = Char(u8(code))
+    if 0x20 <= code < 0x7f or char.is_space() { continue }
+    for at in 0..=7 {
+      expect fate_of("Cone 10", "{"Cone 10"[..at]}{char}{"Cone 10"[at..]}", true) == :kept
+    }
+  }
+}
+
+test "punctuation that's missing or of another kind is a mistake" {
+  mark = each("", " ", "’", "`", "´", "ʼ", "–", "−", "_", "--", ". ", "\u{fffc}", "™", "🔥")
+  expect fate_of("Val's Clear", "Val{mark}s Clear", false) == :refused
+  expect fate_of("Cone 9-10", "Cone 9{mark}10", true) == :refused
+}
+
+test "one more letter, numeral or plus sign makes another name" {
+  (name, extra) = (each(whole_names), each("a", "é", "ж", "釉", "0", "½", "Ⅳ", "٣", "+"))
+  for at in 0..=name.size {
+    expect fate_of(name, "{name[..at]}{extra}{name[at..]}", true) == :separate
+  }
+}
+
+test "so does a point between digits, or a mark on a letter" {
+  (a, b) = each(("1.5", "15"), ("1.25", "12.5"), ("Celadon", "Ce\u{301}ladon"), ("ขาว", "ข้าว"))
+  expect fate_of(a, b, false) == :separate and fate_of(b, a, false) == :separate
+}
+
+test "a name is compared with every earlier one" {
+  rows = "Iron 15,Whiting,1\nIron 1.5,Whiting,1\nIron-1.5,Silica,1\n"
+  expect mistake_in(Files { ..sample, recipes: sample.recipes + rows })
+    == "recipes.csv, line 5: Iron-1.5 and Iron 1.5 differ only in punctuation or symbols"
+}
