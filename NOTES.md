@@ -23,7 +23,8 @@
    supplied every molecular weight, some flux and a limit, I get a verdict.
 10. A tile with "more" of an ingredient has a larger share of it, and one with "less" a smaller share.
 11. I'm told that no mixture or no batch passes only if none does.
-12. A missing or extra space in one row's name never silently drops a limit or an ingredient.
+12. A missing or extra space, stray punctuation or an unseen character in one row's name never
+    silently drops a limit or an ingredient. A plus sign, or a point between digits, isn't stray.
 13. Unless I'm told that a closer batch may exist, no batch that could be the rework beats its
     difference by more than 0.005.
 14. A rework has none of the old material, and exactly the kept weights. Rules 3, 5 to 9 and 11 hold
@@ -47,9 +48,13 @@
 - Colorants and other additions are ordinary ingredients. They count toward the batch size, and a
   suggestion may change them or leave them out. So may a rework, unless they're kept.
 - Names match whatever their case, the kind or number of spaces between their words, and any
-  characters that can't be seen. A name that differs in any other way is another name.
-- Two firings, or two recipes, that would match only with all their spaces removed are a mistake,
-  whichever I ask about. I'm given the file, the first line with the later spelling, and both spellings.
+  characters that can't be seen, which include control characters that aren't spaces.
+- Two firings, or two recipes, that are too alike to tell apart are a mistake, whichever I ask about.
+  I'm given the file, the first line with the later spelling, and both spellings.
+- An accent or another mark on a letter is part of that letter. The apostrophes and primes that Unicode
+  counts as letters (U+02B9 to U+02FF) are taken for punctuation.
+- A point with a space or more punctuation beside it, as in "1. 5" or "1..5", could be a slip for
+  "1.5" or for "15". So it's a mistake beside either.
 - An oxide or a material that's listed twice is refused. The files can't repeat a material in one
   recipe or an oxide in one analysis either, but a library caller can, and the amounts are added.
 - Files are UTF-8, with commas between cells and a point in numbers. A number with more than six

@@ -5,7 +5,7 @@ import unicode
 import ./catalog { Analysis, Catalog, Content, MolecularWeight, Oxide, Percent }
 import ./glaze { Ingredient, Recipe }
 import ./limits { Limit }
-import ./names { name_key, spaceless_key }
+import ./names { differ_in_a_point, name_key, outline, spaceless_key }
 import ./sheet { Mistake, Row, each_row }
 
 pub data Files { oxides: Text, materials: Text, recipes: Text, limits: Text }
@@ -91,19 +91,24 @@ fn Studio.add_material(edit self, row: Row) {
   @material_names.push(name)
 }
 
-// How each name in a column was first written, by its spaceless key.
-type Spellings { first: Map<Text, Text> = Map() }
+// How each name in a column was first written, by its outline.
+type Spellings { first: Map<Text, List<Text>> = Map() }
 
-// Refuses a name that differs from an earlier one only in spaces. Its row would otherwise start a
-// recipe or a firing of its own, and be missing from the one that was meant.
+// Refuses a name that differs from an earlier one only in spaces, punctuation or symbols. Its row
+// would otherwise start a recipe or a firing of its own, and be missing from the one that was
+// meant.
 fn Spellings.read(edit self, row: Row, column: Str) -> Text {
   name = row.text(column)
-  earlier = @first.get_or_insert(spaceless_key(name), name)
-  if name_key(name) != name_key(earlier) {
-    fail row.mistake("{name} and {earlier} differ only in spaces")
+  edit alike = @first.get_or_insert(outline(name), [])
+  earlier = alike.first_where(other => not differ_in_a_point(name, other)) else {
+    alike.push(name)
+    return name
   }
 
-  name
+  if name_key(name) == name_key(earlier) { return name }
+  is_spacing = spaceless_key(name) == spaceless_key(earlier)
+  slip: Str = if is_spacing { "spaces" } else { "punctuation or symbols" }
+  fail row.mistake("{name} and {earlier} differ only in {slip}")
 }
 
 fn Studio.add_ingredient(edit self, name: Str, row: Row) {

@@ -133,7 +133,7 @@ test "names that look alike are the same name, in every file" (ways: [Spelling; 
     limits: """
       firing,oxide,min,max
       {ways[7].of("Cone 10")},{ways[8].of("CaO")},1,
-      Cone 1-0,CaO,3,
+      Cone 1.0,CaO,3,
       {ways[9].of("Cone 10")},CaO,2,
       """,
   })
@@ -158,7 +158,7 @@ test "a name that can't be seen is blank" (unseen: Unseen) {
 table Meant | first: Str | second: Str | third: Str {
   cone_6    | "Co"       | "ne"        | "6"
   cone_06   | "Cone"     | "0"         | "6"
-  cone_0_6  | "Cone"     | "0"         | "-6"
+  cone_0_6  | "Cone"     | "0"         | "+6"
 }
 
 data Typed { meant: Meant, gaps: [Gap?; 2], unseen: Unseen, in_capitals: Bool }
