@@ -218,6 +218,57 @@ test "names that differ only in punctuation or symbols are a mistake" with scena
   })
 }
 
+// Adds a column of notes, with the same text on some lines.
+fn with_notes(rows: Str, note: Str, lines: [Int]) -> Text {
+  var text = ""
+  for at, line in rows.lines() {
+    cell: Str = if at == 0 { "notes" } else if lines.has(at + 1) { note } else { "" }
+    text.add("{line},{cell}\n")
+  }
+
+  text
+}
+
+fn runs_on(place: Str) -> CommandResult {
+  refusal("{place}: a cell runs over more than one line, perhaps from a ditto mark (\")")
+}
+
+test "a ditto mark for a firing is a mistake, however it's saved" with scenarios {
+  with_tool(() => {
+    write_file("studio/limits.csv", with_last_firings("\""))
+    expect at_cone_10("'New Clear'") == runs_on("limits.csv, line 8")
+    write_file("studio/limits.csv", with_last_firings("\"\"\"\""))
+    expect at_cone_10("'New Clear'")
+      == refusal("limits.csv, line 8: a firing's name needs a letter or a numeral, and \" has none")
+  })
+}
+
+test "ditto marks that are typed in the notes swallow no row" with scenarios {
+  with_tool(() => {
+    write_file("studio/limits.csv", with_notes(limit_rows, "\"", [7, 8]))
+    expect at_cone_10("Gloss") == runs_on("limits.csv, line 7")
+    write_file("studio/limits.csv", limit_rows)
+    write_file("studio/recipes.csv", with_notes(recipe_rows, "\"", [3, 4]))
+    expect at_cone_10("Clear") == runs_on("recipes.csv, line 3")
+  })
+}
+
+test "a saved ditto mark is still a note, and a material's note may be long" with scenarios {
+  with_tool(() => {
+    write_file("studio/limits.csv", with_notes(limit_rows, "\"\"\"\"", [7, 8]))
+    write_file("studio/materials.csv", materials.replace("not analyzed yet", "\"ask\nJo\""))
+    ran = at_cone_10("Gloss")
+    expect ran.exit_code == 1 and row(ran.stdout, "Al2O3").join(" ") == "0.343 0.37 to 0.55 low"
+  })
+}
+
+test "a blank --with is a mistake" with scenarios {
+  offer = each("''", "' '", "\u{200b}", "Silica --with ''")
+  with_tool(() => {
+    expect at_cone_10("Clear --replace Feldspar --with {offer}") == refusal("--with can't be blank")
+  })
+}
+
 test "the advice is about the limit if it has no width, and otherwise the batch" with scenarios {
   (most, advice) = each(
     ("0.3", "The limit on K2O+Na2O has no width. Try moving its min and max apart."),
