@@ -286,3 +286,77 @@ test "a name is compared with every earlier one" {
   expect mistake_in(Files { ..sample, recipes: sample.recipes + rows })
     == "recipes.csv, line 5: Iron-1.5 and Iron 1.5 differ only in punctuation or symbols"
 }
+
+// What may be typed in a cell, in place of what belongs there.
+table Scribble | typed: Str {
+  ditto        | "\""
+  saved_ditto  | "\"\"\"\""
+  curly_ditto  | "”"
+  apostrophes  | "''"
+  ditto_sign   | "\u{3003}"
+  dash         | "-"
+  plus         | "+"
+  quoted_mark  | "\"?\""
+}
+
+type Line = Int where 0 <= it < 4
+type Place = name | note | last_note
+type Scribbles = List<(Line, Place, Scribble)> where it.size <= 4
+
+// Four rows with one name, which have a note in the middle and another at the end.
+fn scribbled(scribbles: Scribbles, in_limits: Bool, line_ending: Str) -> Files {
+  var rows: List<List<Text>> = List.filled_by(4, at => ["Raku", "", "M{at}", "1", "2", ""])
+  for (line, place, scribble) in scribbles { rows[line][[0, 1, 5][Int(place)]] = scribble.typed }
+
+  body = rows.map(row => row.join(",") + line_ending).join("")
+  if in_limits {
+    Files { ..sample, limits: "firing,notes,oxide,min,max,source\n{body}" }
+  } else {
+    Files { ..sample, recipes: "recipe,notes,material,weight,price,source\n{body}" }
+  }
+}
+
+test "every line is counted, or the first that was scribbled on is blamed" (scribbles: Scribbles) {
+  in_limits = each(true, false)
+  files = scribbled(scribbles, in_limits, each("\n", "\r\n"))
+
+  // Only a name or a bare quote can be at fault, and a later scribble replaces an earlier one.
+  var faults = Map<(Line, Place), Bool>()
+  for (line, place, scribble) in scribbles {
+    faults[(line, place)] = place == :name or scribble == :ditto
+  }
+
+  first = faults.filter_map((cell, is_fault) => if is_fault { Int(cell.0) } else { none }).min()
+  studio = Studio.read(files) catch mistake {
+    expect mistake.line - 2 == first
+    return
+  }
+
+  expect first is none
+  if in_limits {
+    expect studio.firing("Raku")?.limits.size == 4
+  } else {
+    expect studio.recipe("Raku")?.ingredients.size == 4
+  }
+}
+
+test "any two ditto marks are blamed on the row of the first" {
+  (first, second) = (Line(each(0..3)), Line(each(1..4)))
+  if first >= second { return }
+  scribbles: Scribbles = [(first, each(Place.all), :ditto), (second, each(Place.all), :ditto)]
+  files = scribbled(scribbles, each(true, false), each("\n", "\r\n"))
+  expect Studio.read(files) fails Mistake { line, .. } and line == first + 2
+}
+
+test "even a cell that holds only a line break is a mistake, but a heading isn't" {
+  cell = "\"{each("\n", "\r\n", "\r")}\""
+  expect Studio.read(Files {
+    ..sample,
+    limits: "firing,oxide,min,max\nRaku,CaO,1,{cell}\n",
+  }) fails Mistake { line: 2, .. }
+
+  expect mistake_in(Files {
+    ..sample,
+    limits: "firing,oxide,min,max,\"my\nnotes\"\nRaku,CaO,1,,\n",
+  }) == "none"
+}
