@@ -55,6 +55,9 @@
   counts as letters (U+02B9 to U+02FF) are taken for punctuation.
 - A point with a space or more punctuation beside it, as in "1. 5" or "1..5", could be a slip for
   "1.5" or for "15". So it's a mistake beside either.
+- A mistake in a row of limits or recipes gives the line where the row begins, even if a later quote
+  reveals it. A heading may still run over several lines, as may a cell among the materials or oxides.
+- A `--with` that has only spaces or unseen characters is a mistake.
 - An oxide or a material that's listed twice is refused. The files can't repeat a material in one
   recipe or an oxide in one analysis either, but a library caller can, and the amounts are added.
 - Files are UTF-8, with commas between cells and a point in numbers. A number with more than six

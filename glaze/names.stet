@@ -1,4 +1,6 @@
 // Decides when two names that the potter typed are the same, and when they're too alike to tell.
+pub module
+
 import unicode { category, is_default_ignorable, is_digit, words }
 
 // Names have the same key if they differ only in case, in the kind or number of spaces between
@@ -17,11 +19,17 @@ fn is_unseen(char: Char) -> Bool {
   is_default_ignorable(char) or (category(char) == :control and not char.is_space())
 }
 
+pub fn is_blank_name(name: Str) -> Bool { name_key(name).is_empty() }
+
+internal fn has_letter_or_numeral(name: Str) -> Bool {
+  name_key(name).char_list().any(char => is_letter(char) or is_numeral(char))
+}
+
 // Names have the same spaceless key if they would match with all their spaces removed.
-pub fn spaceless_key(name: Str) -> Text { name_key(words(name).join("")) }
+internal fn spaceless_key(name: Str) -> Text { name_key(words(name).join("")) }
 
 // A name's letters, with any marks on them, and its numerals and plus signs.
-pub fn outline(name: Str) -> Text {
+internal fn outline(name: Str) -> Text {
   var kept = "", is_in_letter = false
   for char in spaceless_key(name).chars {
     is_in_letter = is_letter(char) or (is_in_letter and is_mark(char))
@@ -41,7 +49,7 @@ fn is_numeral(char: Char) -> Bool { category(char).label.starts_with("N") }
 
 // Whether one of two names with the same outline has a point between digits, where the other has no
 // point at all. So "1. 5" and "1..5" could be slips for either "1.5" or "15".
-pub fn differ_in_a_point(a: Str, b: Str) -> Bool {
+internal fn differ_in_a_point(a: Str, b: Str) -> Bool {
   (first, second) = (points_in(a), points_in(b))
   not first.all.has_all(second.between_digits) or not second.all.has_all(first.between_digits)
 }

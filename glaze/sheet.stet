@@ -4,7 +4,7 @@ pub module
 import csv
 import unicode
 import ./catalog { Number }
-import ./names { name_key }
+import ./names { is_blank_name, name_key }
 
 pub data Mistake { file: Text, line: Size, message: Text }
 
@@ -17,10 +17,19 @@ internal data Cell { column: Text, text: Text }
 // A row holds only the cells that are filled in, by the keys of their columns' names.
 internal data Row { file: Text, line: Size, cells: Map<Text, Cell> }
 
+// Two ditto marks (") are read as the quotes around one cell, which swallows the rows between them.
+// So where a lost row could pass a glaze, each row has to be on one line.
+internal type Layout = one_line_rows | any_rows
+
 // Skips empty rows. Fails if one of the `required` columns is missing, since its cells would
 // otherwise all seem blank.
-internal fn each_row(file: Str, text: Str, required: [Str], handle: fn(Row) fails Mistake)
-    fails Mistake {
+internal fn each_row(
+  file: Str,
+  text: Str,
+  required: [Str],
+  layout: Layout,
+  handle: fn(Row) fails Mistake,
+) fails Mistake {
   {
     var reader = csv.named_reader(text, ',')
     columns = reader.names.map(name => copy unicode.trim(name))
@@ -29,7 +38,7 @@ internal fn each_row(file: Str, text: Str, required: [Str], handle: fn(Row) fail
       fail Mistake { file, line: reader.line, message: "there is no column called {missing}" }
     }
 
-    while reader.next() {
+    while next_row(edit reader, file, layout) {
       var row = Row { file, line: reader.line, cells: Map() }
       for at, written in reader.row {
         cell = Cell { column: columns[at], text: unicode.trim(written) }
@@ -45,13 +54,29 @@ internal fn each_row(file: Str, text: Str, required: [Str], handle: fn(Row) fail
   }
 }
 
+fn next_row(edit reader: csv.Reader, file: Str, layout: Layout) -> Bool {
+  if layout == :any_rows { return reader.next() }
+
+  // The parser may only notice a ditto mark at the next quote, many lines further on.
+  has_row = reader.next() catch e {
+    fail Mistake { file, line: reader.line, message: "{e.kind.message()}" }
+  }
+
+  if has_row and reader.row.any(cell => cell.has('\n') or cell.has('\r')) {
+    message = "a cell runs over more than one line, perhaps from a ditto mark (\")"
+    fail Mistake { file, line: reader.line, message }
+  }
+
+  has_row
+}
+
 internal fn Row.mistake(self, message: Str) -> Mistake {
   Mistake { file: @file, line: @line, message }
 }
 
 internal fn Row.text(self, column: Str) -> Text fails Mistake {
   cell = @cells.get(column) else fail @mistake("{column} is blank")
-  if name_key(cell.text).is_empty() { fail @mistake("{column} is blank") }
+  if is_blank_name(cell.text) { fail @mistake("{column} is blank") }
   cell.text
 }
 

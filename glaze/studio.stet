@@ -5,7 +5,7 @@ import unicode
 import ./catalog { Analysis, Catalog, Content, MolecularWeight, Oxide, Percent }
 import ./glaze { Ingredient, Recipe }
 import ./limits { Limit }
-import ./names { differ_in_a_point, name_key, outline, spaceless_key }
+import ./names { differ_in_a_point, has_letter_or_numeral, name_key, outline, spaceless_key }
 import ./sheet { Mistake, Row, each_row }
 
 pub data Files { oxides: Text, materials: Text, recipes: Text, limits: Text }
@@ -27,19 +27,28 @@ pub fn Studio.read(files: Files) -> Studio fails Mistake {
     "oxides.csv",
     files.oxides,
     ["oxide", "molecular weight", "flux"],
+    :any_rows,
     row => studio.add_oxide(row),
   )
-  each_row("materials.csv", files.materials, ["material"], row => studio.add_material(row))
+  each_row(
+    "materials.csv",
+    files.materials,
+    ["material"],
+    :any_rows,
+    row => studio.add_material(row),
+  )
   each_row(
     "recipes.csv",
     files.recipes,
     ["recipe", "material", "weight"],
+    :one_line_rows,
     row => studio.add_ingredient(recipe_names.read(row, "recipe"), row),
   )
   each_row(
     "limits.csv",
     files.limits,
     ["firing", "oxide", "min", "max"],
+    :one_line_rows,
     row => studio.add_limit(firing_names.read(row, "firing"), row),
   )
   studio
@@ -94,11 +103,15 @@ fn Studio.add_material(edit self, row: Row) {
 // How each name in a column was first written, by its outline.
 type Spellings { first: Map<Text, List<Text>> = Map() }
 
-// Refuses a name that differs from an earlier one only in spaces, punctuation or symbols. Its row
-// would otherwise start a recipe or a firing of its own, and be missing from the one that was
-// meant.
+// Refuses a ditto mark, and a name that differs from an earlier one only in spaces, punctuation or
+// symbols. Its row would otherwise start a recipe or a firing of its own, and be missing from the
+// one that was meant.
 fn Spellings.read(edit self, row: Row, column: Str) -> Text {
   name = row.text(column)
+  if not has_letter_or_numeral(name) {
+    fail row.mistake("a {column}'s name needs a letter or a numeral, and {name} has none")
+  }
+
   edit alike = @first.get_or_insert(outline(name), [])
   earlier = alike.first_where(other => not differ_in_a_point(name, other)) else {
     alike.push(name)

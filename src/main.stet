@@ -8,6 +8,7 @@ import glaze/bucket { Bucket }
 import glaze/catalog { Catalog, Weight }
 import glaze/chemistry { Chemistry }
 import glaze/limits { meets }
+import glaze/names { is_blank_name }
 import glaze/report
 import glaze/rework { rework }
 import glaze/studio { Files, Firing, Studio }
@@ -60,6 +61,9 @@ fn check_rework_options(options: Options) {
   }
 
   if options.offered.is_empty() { fail BadInput { message: "--replace needs --with" } }
+  if options.offered.any(name => is_blank_name(name)) {
+    fail BadInput { message: "--with can't be blank" }
+  }
 
   // cli can refuse repeats of all options or of none, and a second --batch or --step is allowed.
   words = Env.args().map(word => "{word}")
