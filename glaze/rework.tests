@@ -4,7 +4,6 @@ import ./samples { cone_10, leach, recipe_of, sample_catalog }
 
 fn shelf() -> Catalog {
   var catalog = sample_catalog()
-  catalog.add_material("Gum", Analysis { contents: [], loss_on_ignition: 100 })
   catalog.add_material("Soda Spar", Analysis {
     contents: [
       Content { oxide: "Na2O", percent: 10 },

@@ -20,6 +20,7 @@ const materials: List<(Text, List<(Text, Percent)>, Percent)> = [
   ("Whiting", [("CaO", 56.08)], 43.92),
   ("Kaolin", [("Al2O3", 39.5), ("SiO2", 46.5)], 14),
   ("Zircon", [("ZrO2", 67), ("SiO2", 33)], 0),
+  ("Gum", [], 100),
 ]
 
 pub const leach: List<Text> = ["Feldspar", "Silica", "Whiting", "Kaolin"]
