@@ -68,6 +68,15 @@
 - Suggestions change as little as they can, so they tend to lie just inside a limit. The search counts
   that from the recipe as rounded to the step. The report's first tile is the search's batch, or an
   adjustment if one is closer to the exact recipe.
+- Of the batches that move the least, the closest uses as little as it can of what's listed at 0. Then
+  the largest gain for an ingredient's weight is as small as it can be, then the next largest, and so
+  on. But an ingredient gets only its plain share if the glaze passes without its gain. Any choice
+  that's left takes the least from the lightest ingredient.
+- The order of the rows settles only two ties: for the last step of a recipe that passes as it's plainly
+  rounded, or of an adjustment, and between equal weights that count alike toward every limit.
+- Sharing the weight out has its own fixed amount of arithmetic. With narrow limits or dozens of
+  materials it may stop early, without saying so. The tile still passes and moves no more weight, but
+  may be less even, and may depend on the order of the rows.
 - The search for the closest batch makes up to 2,000 tries at rounding a first answer and 2,000 at a
   closer one, and then gives the best that it has. With a long list of materials it stops sooner,
   after a fixed amount of arithmetic. Where the limits are about as narrow as one step's effect it

@@ -158,8 +158,8 @@ pub type Closest =
 pub const default_max_tries = 2_000
 
 // Returns the passing batch that moves the least weight between ingredients, counting from the
-// recipe as it's plainly rounded. If the search stops early, it's the closest that was found by
-// then.
+// recipe as it's plainly rounded. Those that take the weight share it in proportion, as nearly as
+// they can. If the search stops early, it's the best that was found by then.
 pub fn closest(
   judge: Judge,
   weights: [Weight],
@@ -176,12 +176,13 @@ pub fn closest(
     every other: List<Weight> { not batch.is_sound(judge, other) }
   }
 
-  start = split_by_weights(batch.step_count(), weights.map(weight => weight.units))
-    else panic("an ingredient weighs something")
-  if batch.weigh(judge, start) is some(rounded) { return :found(rounded) }
+  units = weights.map(weight => weight.units)
+  plain = split_by_weights(batch.step_count(), units) else panic("an ingredient weighs something")
+  if batch.weigh(judge, plain) is some(rounded) { return :found(rounded) }
 
   on_steps = constraints_of(judge)
-  outcome = {
+  start = search.even_start(batch.step_count(), units, on_steps)
+  outcome: search.Outcome = {
     if not search.is_possible(on_steps, weights.size) {
       prove every mixture: List<Weight> {
         mixture.size != weights.size or not judge.allows(mixture)
@@ -196,7 +197,10 @@ pub fn closest(
       return :no_mixture
     }
 
-    search.nearest(on_steps, start, max_tries)
+    match search.nearest(on_steps, start, max_tries) {
+      :found(steps) => :found(search.share_fairly(on_steps, start, units, steps))
+      other => other
+    }
   } catch Stalled(_) {
     return :gave_up
   }

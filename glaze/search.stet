@@ -1,7 +1,10 @@
 // Looks for whole numbers of steps that meet some limits, by branch and bound. It only
 // proposes weights, and the batch module judges them before anyone sees them. It's proved right
 // when it says that there are none.
+part sharing
+
 import big { Integer }
+import decimal { split_by_weights }
 import ./constraints { Constraint, Region, are_met, rules_out_all, rules_out_region }
 import ./simplex { Program, Solution }
 

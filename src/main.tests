@@ -518,10 +518,10 @@ test "each tile is scaled to a bucket, under its own number" with scenarios {
 
       For a bucket of 750 in steps of 1:
       Tile           #1   #2   #3   #4   #5
-      Feldspar      150  195  157  155  147
+      Feldspar      151  195  157  155  147
       Boron Frit    150  139  122  154  147
       Wollastonite  140  139  157  133  146
-      Kaolin        160  139  157  154  164
+      Kaolin        159  139  157  154  164
       Silica        150  138  157  154  146
 
       These limits say nothing about food safety. That takes laboratory tests of fired ware.
@@ -530,14 +530,19 @@ test "each tile is scaled to a bucket, under its own number" with scenarios {
   })
 }
 
+// This passes, but only just.
+const fired_rows: Str =
+  "Fired,New Feldspar,41\nFired,Silica,27.1\nFired,Whiting,20.7\nFired,Kaolin,11.2\n"
+
 test "a bucket's step is the batch's, unless it's given" with scenarios {
   with_tool(() => {
-    fine = at_cone_10("'New Clear' --bucket 2500").stdout
+    write_file("studio/recipes.csv", "{recipe_rows}{fired_rows}")
+    fine = at_cone_10("Fired --bucket 2500").stdout
     expect bucket_in(fine).starts_with("For a bucket of 2500 in steps of 0.1:\n")
     expect bucket_weights(fine) == "1025.0 677.5 517.5 280.0"
 
     // Silica and Whiting tie for the one step that's left over.
-    expect bucket_weights(at_cone_10("'New Clear' --bucket 7500 --bucket-step 5").stdout)
+    expect bucket_weights(at_cone_10("Fired --bucket 7500 --bucket-step 5").stdout)
       == "3075 2035 1550 840"
   })
 }
