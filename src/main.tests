@@ -662,3 +662,52 @@ test "a banned frit's weight doesn't flood an addition, in any order of rows" {
     }
   }
 }
+
+fn add_red_iron() {
+  write_file("studio/materials.csv", "{materials}Red Iron,,,,,,,,95,5,\n")
+  write_file("studio/recipes.csv", "{recipe_rows}Clear,Red Iron,0.2\n")
+}
+
+test "a tile that rounding leaves without its colorant says so" with scenarios {
+  with_tool(() => {
+    add_red_iron()
+    ran = at_cone_10("Clear --step 1")
+    expect ran.exit_code == 0 and section(ran.stdout, 4) == """
+      Batches of 100 in steps of 1 that pass, to try on a test tile:
+      Tile      #1
+      Feldspar  40
+      Silica    30
+      Whiting   20
+      Kaolin    10
+      Red Iron   0
+      #1: the closest found to the recipe
+      #1: rounding gives Red Iron 0, where its share is 0.2.
+      """
+    expect not at_cone_10("Clear").stdout.contains("rounding")
+  })
+}
+
+test "a kept colorant that rounding drops or multiplies is named" with scenarios {
+  keeping = "Clear --replace Feldspar --with 'New Feldspar' --keep 'Red Iron'"
+  with_tool(() => {
+    add_red_iron()
+    dropped = at_cone_10("{keeping} --bucket 2000 --bucket-step 10")
+    expect dropped.exit_code == 0 and bucket_in(dropped.stdout) == """
+      For a bucket of 2000 in steps of 10:
+      Ingredient    Rework
+      Silica           430
+      Whiting          400
+      Kaolin           200
+      Red Iron           0
+      New Feldspar     970
+      Rework: rounding gives Red Iron 0, where its share is 4.
+      """
+
+    multiplied = at_cone_10("{keeping} --step 1 --bucket 5000")
+    expect multiplied.exit_code == 0
+      and notes_in(multiplied.stdout)
+        == ["Kept: Red Iron", "Rework: rounding gives Red Iron 1, where its share is 0.2."]
+    bucket = bucket_in(multiplied.stdout)
+    expect row(bucket, "Red Iron") == ["50"] and not bucket.contains("rounding")
+  })
+}
