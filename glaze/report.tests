@@ -325,3 +325,35 @@ test "a rework's bucket follows its notes, and has no row for the old material" 
   expect describe_rework(swapped, "Cone 10", batch, answer, bucket)
     == with_section(describe_rework(swapped, "Cone 10", batch, answer), section)
 }
+
+// Each ingredient's printed weight in each column of a section's table.
+fn columns_in(section: Str, count: Size) -> List<List<Text>> {
+  rows = section.lines()[2..2 + count].map(line => line.words().map(word => copy word))
+  List.filled_by(rows[0].size - 1, column => rows.map(row => row[column + 1]))
+}
+
+type Pinch = Int where 1 <= it <= 30
+
+// The closest tile to a failing recipe, and an adjustment, may leave something out on purpose.
+test "no tile or bucket loses an ingredient to rounding without a word" (
+  parts: [Grams; 4],
+  pinch: Pinch,
+) {
+  materials = leach + ["Gum"]
+  weights = parts.map(part => Weight.units(part * 1_000_000)) + [Weight.units(pinch * 100_000)]
+  recipe = recipe_of(materials, weights)
+  batch = Batch { size: 100, step: each(0.1, 1, 2) }
+  bucket = Bucket(sample_catalog(), recipe, cone_10, Batch { size: 500, step: 10 })
+  assessment = assess(sample_catalog(), recipe, cone_10, batch)
+  sections = describe(recipe, "Cone 10", batch, assessment, bucket).split_text("\n\n").list()
+  for at, tile in columns_in(sections[4], 5) {
+    warning = "\n#{at + 1}: rounding gives Gum 0"
+    is_under_a_step =
+      weights[4].units * 100 < weights.sum().units / 1_000 * batch.step.units / 1_000
+    if Number.read(tile[4]) != 0 {
+      expect columns_in(sections[5], 5)[at][4] != "0" or sections[5].contains(warning)
+    } else if at > 0 or is_under_a_step or assessment.verdict.passes() {
+      expect sections[4].contains(warning)
+    }
+  }
+}

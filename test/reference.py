@@ -10,6 +10,7 @@ from decimal import Decimal
 from fractions import Fraction
 
 from buckets import LARGEST, check_bucket
+from rounding import warnings
 
 FLUXES = {"Li2O": "29.8814", "Na2O": "61.9789", "K2O": "94.196", "MgO": "40.3044", "CaO": "56.0774"}
 OTHERS = {"B2O3": "69.6182", "Al2O3": "101.9613", "Fe2O3": "159.6882", "SiO2": "60.0843"}
@@ -122,6 +123,17 @@ def weight_off(recipe, column):
     return sum(abs(Fraction(shown) - Fraction(100 * weight, total)) for shown, weight in zip(column, recipe.values()))
 
 
+def tile_warnings(recipe, columns, titles, step):
+    adjusted = [(column, title.split(" ", 2)[2]) for column, title in zip(columns[1:], titles[1:])]
+    lines = []
+    for at, column in enumerate(columns):
+        # The first tile may be one of the adjustments, or else it's free to change anything that it must.
+        changed = [name for other, name in adjusted if other == column][:1] if at == 0 else [adjusted[at - 1][1]]
+        unchanged = recipe.keys() - changed if changed or passes(recipe) else ()
+        lines += warnings(f"#{at + 1}", dict(zip(recipe, column)), recipe, 100, step, unchanged)
+    return lines
+
+
 def check_report(recipe, report, step):
     headline, unity, findings, ranges, tiles, caution = report.split("\n\n")
     assert headline.endswith("within the limits" if passes(recipe) else "outside the limits")
@@ -145,7 +157,10 @@ def check_report(recipe, report, step):
         return
     assert tiles.startswith("Batches of 100"), tiles
     names, *columns = zip(*cells(tiles)[1:1 + len(recipe)])
-    for column, title in zip(columns, tiles.splitlines()[2 + len(recipe):], strict=True):
+    lines = tiles.splitlines()[2 + len(recipe):]
+    titles, notes = lines[:len(columns)], lines[len(columns):]
+    assert notes == tile_warnings(recipe, columns, titles, step)
+    for column, title in zip(columns, titles, strict=True):
         check_tile(recipe, dict(zip(names, map(Fraction, column))), title, step)
     assert weight_off(recipe, columns[0]) == min(weight_off(recipe, column) for column in columns)
 
@@ -189,6 +204,6 @@ def check_buckets(plain_reports, size, step):
 save_studio()
 fine = check_run(Fraction("0.1"))
 printed = "".join(fine + check_run(COARSE, "--step", str(COARSE)))
-assert all(words in printed for words in ("No mixture", "No batch", ": more", ": less"))
+assert all(words in printed for words in ("No mixture", "No batch", ": more", ": less", ": rounding"))
 assert check_buckets(fine, "2500", "10") == check_buckets(fine, "12", "0.25") == {True, False}
 assert True in check_buckets(fine, *LARGEST)

@@ -12,6 +12,7 @@ import time
 from fractions import Fraction
 
 from buckets import LARGEST, check_bucket
+from rounding import warnings
 from shelf import MINERALS, OTHERS, OXIDES, SECONDS, save, save_catalog
 
 HALF = Fraction(1, 2)
@@ -117,6 +118,7 @@ class Case:
         lost = [oxide for oxide in OXIDES if self.target[oxide] and not any(oxide in SHELF[name] for name in self.swap)]
         expected = [f"Kept: {', '.join(self.kept)}"] if self.kept else []
         expected += [f"Nothing on offer supplies {', '.join(lost)}."] if lost else []
+        expected += warnings("Rework", rework, self.swap, self.step_count, 1) if rework else []
         assert notes == expected and "nothing about food safety" in caution
         return rework, sentence
 
