@@ -5,9 +5,10 @@
   common: New Clear at Cone 10, in a bucket of 5000 in steps of 10, would have too much SiO2. Rule 6
   outranks the rounding that I asked for, so today that column has no weights, and a line says why.
   Another rounding might pass, but none is tried.
-- **Should a bucket protect a kept material?** Today it's rounded like any other, so one that comes to
-  less than a bucket step may be given as 0. Rules 10 and 13 to 15 are taken to be about the tile or
-  the rework itself, and not its bucket.
+- **Should I be warned of a lost ingredient whose share is a step or more?** I asked for a line when a
+  weight is less than a step from its share of the recipe. But an adjustment shrinks the other
+  ingredients before it rounds them, so 1.05 steps of iron can come to 0. So can it in the tile of a
+  recipe that passes, where the plain rounding doesn't. Rule 17 calls for a line, so today both get one.
 
 ## Rules that always hold
 1. My glaze passes only if every one of my limits is met, and what's called high or low really is.
@@ -31,6 +32,7 @@
     for it as they do for a suggestion.
 15. If the swap, scaled to my batch, could be the rework, then the rework's difference is no greater.
 16. Asking for a bucket changes nothing else in a report, nor its exit code.
+17. Rounding never loses an ingredient without my being told.
 
 ## Other rules
 - I say which oxides are fluxes, beside their molecular weights. No chemistry is built in.
@@ -94,6 +96,11 @@
 - A rework's search stops after a fixed amount of arithmetic, or where floating point is too coarse to
   settle a part of it, as with a mere trace of flux. Either way I'm told that a closer batch may exist.
   If it has no batch by then, I'm told only that one may exist.
+- A bucket rounds a kept material like any other. Rules 10 and 13 to 15 are about the tile or the rework
+  itself, and not its bucket.
+- Warnings about rounding come last in their section, by column and then by row. A share is rounded to
+  three significant digits, with halves up. A search that leaves out a step or more of an ingredient,
+  to mend a failing recipe or in a rework, gets no warning, since that isn't rounding.
 - A bucket's column that wouldn't pass keeps its place, with "-" for each weight. One line under the
   table names all such columns, and advises a larger bucket or a finer bucket step. If a limit above 0
   has no width, it gives the advice about that instead.

@@ -12,6 +12,7 @@ import ./glaze { Assessment, Recipe }
 import ./leeway { Range, includes }
 import ./limits { Finding, Limit, Verdict }
 import ./rework { Profile, Rework }
+import ./rounding { Origin, missed_share }
 import ./swap { Swap }
 
 pub const caution: Str =
@@ -43,6 +44,7 @@ pub fn describe(
   if bucket is some(asked) and not tiles.is_empty() {
     columns = List.filled_by(tiles.size, at => BucketColumn {
       title: "#{at + 1}",
+      tile: tiles[at].weights,
       weights: asked.scale(tiles[at].weights),
     })
 
@@ -134,20 +136,29 @@ fn rounded_inward(range: Range, present: Weight) -> Range {
 // What a weight's fourth significant digit is worth, in its smallest units.
 fn fourth_digit(weight: Weight) -> Int { 10.pow(max("{weight.units}".size - 4, 0)) }
 
-data Tile { title: Text, weights: List<Weight> }
+data Tile { title: Text, weights: List<Weight>, origin: Origin }
 
 fn tiles_of(recipe: Recipe, assessment: Assessment) -> List<Tile> {
   var tiles = List<Tile>()
   if assessment.nearest_suggestion(recipe) is some(weights) {
-    tiles.push(Tile { title: "the closest found to the recipe", weights })
+    origin = origin_of(weights, assessment)
+    tiles.push(Tile { title: "the closest found to the recipe", weights, origin })
   }
 
   for change in assessment.adjustments {
     title = "{change.direction} {recipe.ingredients[change.ingredient].material}"
-    tiles.push(Tile { title, weights: change.weights })
+    tiles.push(Tile { title, weights: change.weights, origin: :adjusted(change.ingredient) })
   }
 
   tiles
+}
+
+// A recipe that passes is only changed because it has to be rounded.
+fn origin_of(nearest: [Weight], assessment: Assessment) -> Origin {
+  if assessment.verdict.passes() { return :scaled }
+  same =
+    assessment.adjustments.first_where(change => change.weights == nearest) else return :searched
+  :adjusted(same.ingredient)
 }
 
 fn suggestions(recipe: Recipe, batch: Batch, assessment: Assessment, tiles: [Tile]) -> Text {
@@ -191,6 +202,31 @@ fn tiles_table(recipe: Recipe, batch: Batch, tiles: [Tile]) -> Text {
 
   var text = format_table(rows, [Align.left] + List.filled(tiles.size, Align.right))
   for at, tile in tiles { text.add("#{at + 1}: {replace_control_chars(tile.title)}\n") }
+  source = recipe.weights()
+  for at, tile in tiles {
+    text.add(rounding_notes("#{at + 1}", recipe, source, tile.weights, batch, tile.origin))
+  }
+
+  text
+}
+
+// Compares a column of the recipe's materials with its shares of the `source` weights.
+fn rounding_notes(
+  title: Str,
+  recipe: Recipe,
+  source: [Weight],
+  weights: [Weight],
+  batch: Batch,
+  origin: Origin,
+) -> Text {
+  var text = ""
+  for at, ingredient in recipe.ingredients {
+    share = missed_share(source, at, weights[at], batch, origin) else continue
+    given =
+      "{replace_control_chars(ingredient.material)} {fixed(weights[at], places_in(batch.step))}"
+    text.add("{title}: rounding gives {given}, where its share is {share}.\n")
+  }
+
   text
 }
 
@@ -208,10 +244,15 @@ pub fn describe_rework(
     headline(swapped.original, "{firing} without {swapped.replaced}", outcome),
     weights_table(swapped, batch, rework),
     oxides_table(rework),
-    batch_sentence(batch, rework) + notes(rework),
+    batch_sentence(batch, rework) + notes(rework) + rework_rounding(swapped.recipe, batch, rework),
   ]
   if bucket is some(asked) and rework.outcome is :found(found) {
-    column = BucketColumn { title: "Rework", weights: asked.scale(found.weights) }
+    column = BucketColumn {
+      title: "Rework",
+      tile: found.weights,
+      weights: asked.scale(found.weights),
+    }
+
     sections.push(
       bucket_section("Ingredient", swapped.recipe, asked.batch, [column], found.profile.verdict)
     )
@@ -302,8 +343,13 @@ fn notes(rework: Rework) -> Text {
   lines.map(line => replace_control_chars(line) + "\n").join("")
 }
 
+fn rework_rounding(swap: Recipe, batch: Batch, rework: Rework) -> Text {
+  :found(found) = rework.outcome else return ""
+  rounding_notes("Rework", swap, swap.weights(), found.weights, batch, :searched)
+}
+
 // A column has no weights if they wouldn't pass.
-data BucketColumn { title: Text, weights: List<Weight>? }
+data BucketColumn { title: Text, tile: List<Weight>, weights: List<Weight>? }
 
 fn bucket_section(
   corner: Text,
@@ -321,7 +367,13 @@ fn bucket_section(
   }
 
   weights = format_table(rows, [Align.left] + List.filled(columns.size, Align.right))
-  "For a bucket of {size_text(bucket)}:\n{weights}{left_out_note(columns, verdict)}"
+  var text = "For a bucket of {size_text(bucket)}:\n{weights}{left_out_note(columns, verdict)}"
+  for column in columns {
+    scaled = column.weights else continue
+    text.add(rounding_notes(column.title, recipe, column.tile, scaled, bucket, :scaled))
+  }
+
+  text
 }
 
 fn left_out_note(columns: [BucketColumn], verdict: Verdict) -> Text {

@@ -344,7 +344,8 @@ test "a colorant is kept on request, and gum always" with scenarios {
     text = with_new_feldspar("Clear --keep iron").stdout
     expect reworked(text, ["Iron", "Gum", "Silica", "Whiting"]) == "4 1 20 19"
     expect reworked(text, ["Kaolin", "New Feldspar", "Difference"]) is "9 47 0.048" | "10 46 0.050"
-    expect notes_in(text) == ["Kept: Iron, Gum"]
+    expect notes_in(text)
+      == ["Kept: Iron, Gum", "Rework: rounding gives Gum 1, where its share is 0.383."]
   })
 }
 
