@@ -596,6 +596,38 @@ test "only the tiles that rounding would spoil get no bucket" with scenarios {
   })
 }
 
+test "a bucket that fails as it's plainly rounded is rounded another way" with scenarios {
+  with_tool(() => {
+    in_tens = "--bucket 5000 --bucket-step 10"
+    gloss = bucket_in(at_cone_10("Gloss {in_tens}").stdout)
+    rows =
+      ["Feldspar", "Boron Frit", "Wollastonite", "Kaolin", "Silica"].map(name => row(gloss, name))
+    expect rows.all(cells => cells.size == 5 and not cells[1..].has("-"))
+    expect rows.map(cells => cells[3]) == ["1030", "1030", "890", "1030", "1020"]
+
+    write_file(
+      "studio/recipes.csv",
+      """
+        {recipe_rows}{fired_rows}Satin,Feldspar,20
+        Satin,Boron Frit,20
+        Satin,Wollastonite,18.7
+        Satin,Kaolin,21.3
+        Satin,Silica,20
+        """,
+    )
+    expect bucket_weights(at_cone_10("Satin {in_tens}").stdout) == "1000 1000 930 1070 1000"
+    expect bucket_in(at_cone_10("Fired {in_tens}").stdout) == """
+      For a bucket of 5000 in steps of 10:
+      Tile          #1
+      New Feldspar   -
+      Silica         -
+      Whiting        -
+      Kaolin         -
+      #1: no weights, since they wouldn't pass after rounding. Try a larger bucket or a finer bucket step.
+      """
+  })
+}
+
 test "a bucket that wouldn't pass doesn't change the exit code" with scenarios {
   with_tool(() => {
     too_coarse = "Clear --bucket 10 --bucket-step 10"
