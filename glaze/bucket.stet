@@ -36,6 +36,14 @@ pub fn Bucket.new(catalog: Catalog, recipe: Recipe, limits: [Limit], batch: Batc
   }
 }
 
+// Whether each weight is less than a step from its exact share.
+pub spec fn is_rounding_of(tile: [Weight], weights: [Weight], batch: Batch) -> Bool {
+  total = tile.sum(weight => weight.units)
+  weights.size == tile.size and every at, weight in tile {
+    (weights[at].units * total - weight.units * batch.size.units).abs() < batch.step.units * total
+  }
+}
+
 // Returns none if the rounded weights don't pass. A tile tends to lie just inside a limit, so a
 // coarse step often takes it outside.
 pub fn Bucket.scale(self, tile: [Weight]) -> List<Weight>? {
@@ -49,10 +57,14 @@ pub fn Bucket.scale(self, tile: [Weight]) -> List<Weight>? {
   }
 
   // It's the glaze that was tested: each weight is less than a step from its exact share.
-  claim if result is some(weights) {
-    weights.size == tile.size and every at, weight in tile {
-      (weights[at].units * total - weight.units * @batch.size.units).abs()
-        < @batch.step.units * total
+  claim if result is some(weights) { is_rounding_of(tile, weights, @batch) }
+
+  // A tile is only refused if no way of rounding it passes.
+  claim if result is none {
+    every other: List<Weight> {
+      not (@batch.is_made_of(other)
+        and is_rounding_of(tile, other, @batch)
+        and meets(@limits, @chemistry, other))
     }
   }
 

@@ -1,4 +1,5 @@
 """Checks a bucket's section in exact fractions, for reference.py and reworks.py."""
+import itertools
 import re
 from fractions import Fraction
 
@@ -16,6 +17,25 @@ def scaled(tile, size, step):
     return weights
 
 
+def to_round(tile, size, step):
+    return [name for name, share in shares_of(tile, size).items() if share % step]
+
+
+def roundings(tile, size, step):
+    """Yields every bucket that adds up, with each weight less than a step from its share."""
+    down = {name: share // step * step for name, share in shares_of(tile, size).items()}
+    for raised in itertools.combinations(to_round(tile, size, step), (size - sum(down.values())) // step):
+        yield down | {name: down[name] + step for name in raised}
+
+
+def check_weights(tile, bucket, passes, size, step):
+    assert sum(bucket.values()) == size and passes(bucket)
+    for name, share in shares_of(tile, size).items():
+        assert bucket[name] % step == 0 and abs(bucket[name] - share) < step
+    plain = scaled(tile, size, step)
+    assert bucket == plain or not passes(plain)
+
+
 def check_bucket(report, plain_report, tiles, passes, size, step):
     """`tiles` has each column's title and printed weights. Returns whether each got a bucket."""
     if not tiles:
@@ -26,23 +46,22 @@ def check_bucket(report, plain_report, tiles, passes, size, step):
 
     heading, *lines = section.splitlines()
     assert heading == f"For a bucket of {size} in steps of {step}:"
-    buckets = {title: scaled(tile, Fraction(size), Fraction(step)) for title, tile in tiles.items()}
-    left_out = [title for title, bucket in buckets.items() if not passes(bucket)]
+    places, size, step = len(step.partition(".")[2]), Fraction(size), Fraction(step)
     row_count = 1 + len(next(iter(tiles.values())))
-    table, notes = lines[:row_count], lines[row_count:]
-    if left_out:
-        assert notes.pop(0).startswith(f"{', '.join(left_out)}: no weights")
-
-    names, *columns = zip(*(re.split(r"  +", line) for line in table), strict=True)
-    expected_notes = []
-    for (title, bucket), (shown_title, *shown) in zip(buckets.items(), columns, strict=True):
-        assert shown_title == title and list(names[1:]) == list(bucket)
-        if title in left_out:
-            assert set(shown) == {"-"}
+    names, *columns = zip(*(re.split(r"  +", line) for line in lines[:row_count]), strict=True)
+    left_out, expected_notes = [], []
+    for (title, tile), (shown_title, *shown) in zip(tiles.items(), columns, strict=True):
+        assert shown_title == title and list(names[1:]) == list(tile)
+        if set(shown) == {"-"}:
+            left_out.append(title)
+            assert not any(map(passes, roundings(tile, size, step)))
         else:
-            assert list(map(Fraction, shown)) == list(bucket.values())
-            assert {len(cell.partition(".")[2]) for cell in shown} == {len(step.partition(".")[2])}
-            printed = dict(zip(bucket, shown))
-            expected_notes += warnings(title, printed, tiles[title], Fraction(size), Fraction(step))
+            check_weights(tile, dict(zip(tile, map(Fraction, shown))), passes, size, step)
+            assert {len(cell.partition(".")[2]) for cell in shown} == {places}
+            expected_notes += warnings(title, dict(zip(tile, shown)), tile, size, step)
+
+    notes = lines[row_count:]
+    if left_out:
+        assert notes.pop(0).startswith(f"{', '.join(left_out)}: no weights, since they wouldn't pass")
     assert notes == expected_notes
     return [title not in left_out for title in tiles]
