@@ -1,10 +1,6 @@
 # Notes
 
 ## Open questions
-- **What should I get when a bucket's rounding doesn't pass?** Tiles lie just inside a limit, so it's
-  common: New Clear at Cone 10, in a bucket of 5000 in steps of 10, would have too much SiO2. Rule 6
-  outranks the rounding that I asked for, so today that column has no weights, and a line says why.
-  Another rounding might pass, but none is tried.
 - **Should I be warned of a lost ingredient whose share is a step or more?** I asked for a line when a
   weight is less than a step from its share of the recipe. But an adjustment shrinks the other
   ingredients before it rounds them, so 1.05 steps of iron can come to 0. So can it in the tile of a
@@ -33,6 +29,7 @@
 15. If the swap, scaled to my batch, could be the rework, then the rework's difference is no greater.
 16. Asking for a bucket changes nothing else in a report, nor its exit code.
 17. Rounding never loses an ingredient without my being told.
+18. A tile or a rework is refused a bucket only if no rounding of it passes.
 
 ## Other rules
 - I say which oxides are fluxes, beside their molecular weights. No chemistry is built in.
@@ -101,6 +98,8 @@
 - Warnings about rounding come last in their section, by column and then by row. A share is rounded to
   three significant digits, with halves up. A search that leaves out a step or more of an ingredient,
   to mend a failing recipe or in a rework, gets no warning, since that isn't rounding.
-- A bucket's column that wouldn't pass keeps its place, with "-" for each weight. One line under the
-  table names all such columns, and advises a larger bucket or a finer bucket step. If a limit above 0
-  has no width, it gives the advice about that instead.
+- A bucket's column with no weights keeps its place, with "-" for each. One line under the table names
+  those that no rounding passes, and another those whose search stopped early. Each advises a larger
+  bucket or a finer bucket step. If a limit above 0 has no width, it gives the advice about that instead.
+- A weight whose share is a whole number of bucket steps is never changed, and isn't counted as one to round.
+  The search would also stop early if its solver ever stalled.

@@ -5,7 +5,7 @@ import decimal
 import printf { replace_control_chars }
 import unicode { Align, format_table }
 import ./batch { Batch, Closest }
-import ./bucket { Bucket }
+import ./bucket { Bucket, Scaled }
 import ./catalog { Number, Oxide, Weight }
 import ./formula { Places, Problem, Term }
 import ./glaze { Assessment, Recipe }
@@ -45,7 +45,7 @@ pub fn describe(
     columns = List.filled_by(tiles.size, at => BucketColumn {
       title: "#{at + 1}",
       tile: tiles[at].weights,
-      weights: asked.scale(tiles[at].weights),
+      scaled: asked.scale(tiles[at].weights),
     })
 
     sections.push(bucket_section("Tile", recipe, asked.batch, columns, assessment.verdict))
@@ -250,7 +250,7 @@ pub fn describe_rework(
     column = BucketColumn {
       title: "Rework",
       tile: found.weights,
-      weights: asked.scale(found.weights),
+      scaled: asked.scale(found.weights),
     }
 
     sections.push(
@@ -348,8 +348,7 @@ fn rework_rounding(swap: Recipe, batch: Batch, rework: Rework) -> Text {
   rounding_notes("Rework", swap, swap.weights(), found.weights, batch, :searched)
 }
 
-// A column has no weights if they wouldn't pass.
-data BucketColumn { title: Text, tile: List<Weight>, weights: List<Weight>? }
+data BucketColumn { title: Text, tile: List<Weight>, scaled: Scaled }
 
 fn bucket_section(
   corner: Text,
@@ -361,27 +360,42 @@ fn bucket_section(
   places = places_in(bucket.step)
   var rows: List<List<Text>> = [[corner] + columns.map(column => column.title)]
   for at, ingredient in recipe.ingredients {
-    cells =
-      columns.map(column => column.weights.map(weights => fixed(weights[at], places)) else "-")
+    cells = columns.map(column => if column.scaled is :found(weights) {
+      fixed(weights[at], places)
+    } else {
+      "-"
+    })
+
     rows.push([ingredient.material] + cells)
   }
 
   weights = format_table(rows, [Align.left] + List.filled(columns.size, Align.right))
-  var text = "For a bucket of {size_text(bucket)}:\n{weights}{left_out_note(columns, verdict)}"
+  var text = "For a bucket of {size_text(bucket)}:\n{weights}{left_out_notes(columns, verdict)}"
   for column in columns {
-    scaled = column.weights else continue
+    :found(scaled) = column.scaled else continue
     text.add(rounding_notes(column.title, recipe, column.tile, scaled, bucket, :scaled))
   }
 
   text
 }
 
-fn left_out_note(columns: [BucketColumn], verdict: Verdict) -> Text {
-  titles = columns.filter(column => column.weights is none).map(column => column.title)
-  if titles.is_empty() { return "" }
+const reasons_for_no_weights: List<(Scaled, Text)> = [
+  (:none_passes, "they wouldn't pass after rounding"),
+  (:gave_up, "the search stopped early, though a rounding that passes may exist"),
+]
+
+fn left_out_notes(columns: [BucketColumn], verdict: Verdict) -> Text {
   limits = verdict.findings.map(finding => finding.limit)
   advice = advice_on(limits, "Try a larger bucket or a finer bucket step.")
-  "{titles.join(", ")}: no weights, since they wouldn't pass after rounding. {advice}\n"
+  var text = ""
+  for (outcome, reason) in reasons_for_no_weights {
+    titles = columns.filter(column => column.scaled == outcome).map(column => column.title)
+    if not titles.is_empty() {
+      text.add("{titles.join(", ")}: no weights, since {reason}. {advice}\n")
+    }
+  }
+
+  text
 }
 
 fn span(least: Number, most: Number?) -> Text {

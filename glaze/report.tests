@@ -261,9 +261,9 @@ test "a bucket's section comes just before the caution, in its own step's places
 }
 
 test "a bucket that wouldn't pass has no weights, and says why" {
-  expect lime_report(glass, Batch { size: 1100, step: 100 })
+  expect lime_report(glass, Batch { size: 1000, step: 250 })
     == with_section(lime_report(glass, none), """
-      For a bucket of 1100 in steps of 100:
+      For a bucket of 1000 in steps of 250:
       Tile     #1  #2  #3
       Whiting   -   -   -
       Silica    -   -   -
@@ -271,10 +271,13 @@ test "a bucket that wouldn't pass has no weights, and says why" {
       """)
 }
 
-// A limit of 1 on the only flux is met by any weights that have some, and this bucket has none.
+// A limit of 1 on the only flux is met by any weights that have some. It's the other that fails.
 test "a bucket's advice is about the limit if it has no width" {
-  exact = Limit { oxides: ["CaO"], min: 1, max: 1 }
-  expect lime_report(exact, Batch { size: 1, step: 1 }, silica: 300)
+  limits = [glass, Limit { oxides: ["CaO"], min: 1, max: 1 }]
+  recipe = recipe_of(["Whiting", "Silica"], [40, 60])
+  batch = Batch { size: 100, step: 0.1 }
+  bucket = Bucket(sample_catalog(), recipe, limits, Batch { size: 1, step: 1 })
+  expect describe(recipe, "Cone 10", batch, assess(sample_catalog(), recipe, limits, batch), bucket)
     .contains("rounding. The limit on CaO has no width. Try moving its min and max apart.\n")
 }
 
@@ -356,4 +359,27 @@ test "no tile or bucket loses an ingredient to rounding without a word" (
       expect sections[4].contains(warning)
     }
   }
+}
+
+test "a bucket's search that stopped early says so, apart from those that are refused" {
+  recipe = recipe_of(["Whiting", "Silica"], [1, 19])
+  outcomes: List<Scaled> = [:gave_up, :found([0, 10]), :none_passes, :gave_up]
+  columns = List.filled_by(4, at => BucketColumn {
+    title: "#{at + 1}",
+    tile: recipe.weights(),
+    scaled: outcomes[at],
+  })
+
+  expect bucket_section("Tile", recipe, Batch { size: 10, step: 1 }, columns, Verdict {
+    findings: [],
+  }) == """
+    For a bucket of 10 in steps of 1:
+    Tile     #1  #2  #3  #4
+    Whiting   -   0   -   -
+    Silica    -  10   -   -
+    #3: no weights, since they wouldn't pass after rounding. Try a larger bucket or a finer bucket step.
+    #1, #4: no weights, since the search stopped early, though a rounding that passes may exist. Try a larger bucket or a finer bucket step.
+    #2: rounding gives Whiting 0, where its share is 0.5.
+
+    """
 }

@@ -214,7 +214,19 @@ fn program_for(everywhere: [Constraint], start: [Int], region: Region) -> Progra
     constraints.append(between(only_this, region.fewest[at], region.most[at]))
   }
 
-  constraints.extend(everywhere)
+  // The solver would otherwise try each ingredient that has to stay at 0, and then take it out
+  // again.
+  stays_out = List.filled_by(start.size, at => start[at] == 0 and region.most[at] == 0)
+  for constraint in everywhere {
+    rates = List.filled_by(start.size, at => if stays_out[at] {
+      Integer.from_int(0)
+    } else {
+      constraint.rates[at]
+    })
+
+    constraints.push(Constraint { ..constraint, rates })
+  }
+
   Program(2 * start.size, constraints.map(constraint => in_changes(constraint, start)))
 }
 

@@ -579,20 +579,22 @@ test "a bucket changes nothing where there's no tile or no rework" with scenario
   })
 }
 
-// Rounded, #1, #2 and #4 would each have less than 0.37 of Al2O3.
-test "only the tiles that rounding would spoil get no bucket" with scenarios {
+test "only a tile that every rounding would spoil gets no bucket" with scenarios {
   with_tool(() => {
-    ran = at_cone_10("Gloss --bucket 2500 --bucket-step 10")
-    expect ran.exit_code == 1 and bucket_in(ran.stdout) == """
-      For a bucket of 2500 in steps of 10:
-      Tile          #1  #2   #3  #4   #5
-      Feldspar       -   -  530   -  490
-      Boron Frit     -   -  410   -  490
-      Wollastonite   -   -  520   -  490
-      Kaolin         -   -  520   -  550
-      Silica         -   -  520   -  480
-      #1, #2, #4: no weights, since they wouldn't pass after rounding. Try a larger bucket or a finer bucket step.
-      """
+    ran = at_cone_10("Gloss --bucket 100 --bucket-step 10")
+    expect ran.exit_code == 1 and bucket_in(ran.stdout).starts_with("""
+      For a bucket of 100 in steps of 10:
+      Tile          #1  #2  #3  #4  #5
+      Feldspar       -  30  30  20  20
+      Boron Frit     -  10  10  30  20
+      Wollastonite   -  20  20  10  20
+      Kaolin         -  20  20  20  30
+      Silica         -  20  20  20  10
+      #1: no weights, since they wouldn't pass after rounding. Try a larger bucket or a finer bucket step.
+      #2: rounding gives Feldspar 30, where its share is 26.
+      #2: rounding gives Boron Frit 10, where its share is 18.5.
+      #3: rounding gives Feldspar 30, where its share is 21.
+      """)
   })
 }
 
