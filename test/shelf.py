@@ -26,6 +26,8 @@ FIRINGS = {
     "usual": [("K2O+Na2O", 0.1, 0.3), ("CaO", 0.2, 0.6), ("B2O3", 0.15, 0.35), ("Al2O3", 0.25, 0.45), ("SiO2", 2.5, 4)],
     "narrow": [("K2O+Na2O", 0.24, 0.26), ("CaO", 0.6, 0.63), ("Al2O3", 0.39, 0.41), ("SiO2", 3.5, 3.6)],
     "exact": [("K2O+Na2O", 0.3, 0.3), ("Al2O3", 0.3, 0.5), ("SiO2", 3, 4)],
+    "fluid": [("SiO2", 1.5, 2.2)],  # About half of a shelf's materials can mend this, each with a tile.
+    "thin": [("SiO2", 2, 2.002)],
 }
 SECONDS = 60  # A run takes under ten. The rest is for a slow machine.
 rng = random.Random(1)
@@ -59,8 +61,9 @@ def save_studio(shelf_size, weights):
          + [[name, *limit] for name, limits in FIRINGS.items() for limit in limits])
 
 
-def report(firing):
-    ran = subprocess.run([os.environ["PROGRAM"], ".", firing], capture_output=True, text=True, timeout=SECONDS)
+def report(firing, *options):
+    command = [os.environ["PROGRAM"], ".", firing, *options]
+    ran = subprocess.run(command, capture_output=True, text=True, timeout=SECONDS)
     assert (ran.returncode, ran.stderr) == (1, ""), ran.stderr
     return ran.stdout
 
@@ -76,3 +79,10 @@ if __name__ == "__main__":
     save_studio(100, [40, 35, 15, 10])
     assert "#1: the closest" in report("narrow")
     assert ": reworked" in rework("narrow")
+
+    # No tile has over twelve weights to round, so each is settled, however many materials it leaves at 0.
+    save_studio(200, [40, 30, 20, 10])
+    bucket = ("--bucket", "2500", "--bucket-step", "10")
+    fluid, thin = report("fluid", *bucket), report("thin", *bucket)
+    assert "#80: " in fluid and "no weights" not in fluid
+    assert "wouldn't pass after rounding" in thin and "may exist" not in thin
