@@ -5,6 +5,9 @@
   weight is less than a step from its share of the recipe. But an adjustment shrinks the other
   ingredients before it rounds them, so 1.05 steps of iron can come to 0. So can it in the tile of a
   recipe that passes, where the plain rounding doesn't. Rule 17 calls for a line, so today both get one.
+- **Should a heading be allowed to run over several lines?** I asked only about cells under the headings,
+  so today it is. A ditto mark as the last heading, with another at the end of the first row, would
+  still swallow that row.
 
 ## Rules that always hold
 1. My glaze passes only if every one of my limits is met, and what's called high or low really is.
@@ -71,8 +74,9 @@
   the largest gain for an ingredient's weight is as small as it can be, then the next largest, and so
   on. But an ingredient gets only its plain share if the glaze passes without its gain. Any choice
   that's left takes the least from the lightest ingredient.
-- The order of the rows settles only two ties: for the last step of a recipe that passes as it's plainly
-  rounded, or of an adjustment, and between equal weights that count alike toward every limit.
+- The order of the rows settles only two kinds of tie in a tile. One is for the last step of an
+  adjustment, or of a plain rounding that passes. The other is between equal weights that count alike
+  toward every limit.
 - Sharing the weight out has its own fixed amount of arithmetic. With narrow limits or dozens of
   materials it may stop early, without saying so. The tile still passes and moves no more weight, but
   may be less even, and may depend on the order of the rows.

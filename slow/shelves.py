@@ -1,7 +1,7 @@
 #!/usr/bin/env python3
 """Does what test/shelf.py does, for shelves of many sizes and limits of any width.
 
-Run it as PROGRAM=$PWD/tmp/glaze slow/shelves.py. It takes about a minute.
+Run it as PROGRAM=$PWD/tmp/glaze slow/shelves.py. It takes a minute or two.
 """
 import os
 import sys
