@@ -1,14 +1,5 @@
 # Notes
 
-## Open questions
-- **Should I be warned of a lost ingredient whose share is a step or more?** I asked for a line when a
-  weight is less than a step from its share of the recipe. But an adjustment shrinks the other
-  ingredients before it rounds them, so 1.05 steps of iron can come to 0. So can it in the tile of a
-  recipe that passes, where the plain rounding doesn't. Rule 17 calls for a line, so today both get one.
-- **Should a heading be allowed to run over several lines?** I asked only about cells under the headings,
-  so today it is. A ditto mark as the last heading, with another at the end of the first row, would
-  still swallow that row.
-
 ## Rules that always hold
 1. My glaze passes only if every one of my limits is met, and what's called high or low really is.
 2. Scaling the whole batch never changes the verdict.
