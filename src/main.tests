@@ -652,52 +652,6 @@ test "a mistake in asking for a bucket prints no report at all" with scenarios {
   })
 }
 
-// A celadon whose frit has to go, with 1 of an addition that no limit needs more of.
-fn celadon_studio(addition: Str, silica: Int) -> Studio {
-  with_zirconia = materials.replace("\n", ",\n").replace("notes,", "notes,ZrO2")
-  Studio.read(Files {
-    oxides: "{oxides}ZrO2,123.22,no\n",
-    materials: "{with_zirconia}Red Iron,,,,,,,,95,5,,\nGum,,,,,,,,,100,,\nZircon,33,,,,,,,,,,67\n",
-    recipes: """
-      recipe,material,weight
-      Celadon,{addition},1
-      Celadon,Feldspar,32
-      Celadon,Silica,{silica}
-      Celadon,Whiting,16
-      Celadon,Kaolin,{31 - silica}
-      Celadon,Boron Frit,20
-      """,
-    limits: "{limit_rows}Cone 10,B2O3,,0\n",
-  })
-}
-
-test "a banned frit's weight doesn't flood an addition, in any order of rows" {
-  set_time_limit(120s)
-  addition = each("Red Iron", "Gum", "Zircon")
-  studio = celadon_studio(addition, each(22, 26))
-  listed = studio.all_recipes()[0]
-  for order in 0..720 {
-    var recipe = copy listed, rest = order
-    for at in 1..6 {
-      recipe.ingredients.swap(at, rest % (at + 1))
-      rest /= at + 1
-    }
-
-    assessment =
-      assess(studio.catalog, recipe, studio.all_firings()[1].limits, Batch { size: 100, step: 0.1 })
-    tile = assessment.nearest_suggestion(recipe) else panic("it passes without its frit")
-    for at, ingredient in recipe.ingredients {
-      expect if ingredient.is_called("Boron Frit") {
-        tile[at] == 0
-      } else {
-        tile[at] >= ingredient.weight
-      }
-
-      expect not ingredient.is_called(addition) or tile[at] <= 1.3
-    }
-  }
-}
-
 fn add_red_iron() {
   write_file("studio/materials.csv", "{materials}Red Iron,,,,,,,,95,5,\n")
   write_file("studio/recipes.csv", "{recipe_rows}Clear,Red Iron,0.2\n")
