@@ -142,7 +142,7 @@ test "only a tile that every rounding would spoil gets no bucket" with scenarios
 test "a kept colorant that rounding drops or multiplies is named" with scenarios {
   keeping = "Clear {new_feldspar} --keep 'Red Iron'"
   with_tool(() => {
-    add_red_iron()
+    add_red_iron("Clear,Red Iron,0.2")
     dropped = ask("{keeping} --bucket 2000 --bucket-step 10")
     expect dropped.exit_code == 0 and bucket_in(dropped.stdout) == """
       For a bucket of 2000 in steps of 10:
@@ -179,6 +179,16 @@ test "a bucket changes nothing where there's no tile or no rework" with scenario
   with_tool(() => {
     before = ask(arguments, firing)
     expect before.exit_code == 1 and ask("{arguments} --bucket 5000", firing) == before
+  })
+}
+
+test "a recipe of one flux alone gets a verdict, but no tile and no bucket" with scenarios {
+  with_tool(() => {
+    write_file("studio/recipes.csv", "{recipe_rows}Lime,Whiting,10\n")
+    ran = ask("Lime --bucket 500")
+    expect ran.exit_code == 1 and section(ran.stdout, 1) == "Fluxes  CaO 1.000\nOthers  none"
+    expect section(ran.stdout, 4).starts_with("No mixture of these materials passes.")
+    expect not ran.stdout.contains("bucket")
   })
 }
 

@@ -1,7 +1,7 @@
 // Runs the command with --replace.
 import server/scenarios { CommandResult, write_file }
 import ./main {
-  ask, headlines, materials, recipe_rows, refusal, reports_in, row, section, with_tool,
+  ask, headlines, limit_rows, materials, recipe_rows, refusal, reports_in, row, section, with_tool,
 }
 
 pub const new_feldspar: Str = "--replace Feldspar --with 'New Feldspar'"
@@ -135,6 +135,22 @@ test "kept weights that rule out every batch are blamed" with scenarios {
   })
 }
 
+test "a step that's too coarse is blamed, unless a limit has no width" with scenarios {
+  (limit, advice) = each(
+    ("", "Try a larger batch or a finer step."),
+    (
+      "Cone 10,K2O+Na2O,0.25,0.25\n",
+      "The limit on K2O+Na2O has no width. Try moving its min and max apart.",
+    ),
+  )
+  with_tool(() => {
+    write_file("studio/limits.csv", "{limit_rows}{limit}")
+    ran = ask("Clear {new_feldspar} --step 50")
+    expect headlines(ran) == (1, ["Clear at Cone 10 without Feldspar: no rework"])
+    expect section(ran.stdout, 3) == "No batch of 100 in steps of 50 passes. {advice}"
+  })
+}
+
 test "a glaze that needs boron can't be reworked without it" with scenarios {
   with_tool(() => {
     ran = ask("Gloss --replace 'Boron Frit' --with Whiting --step 1", firing: "Cone 6")
@@ -194,6 +210,15 @@ test "a mistake in asking for a rework prints no report at all" with scenarios {
     ] {
       expect ask("{given} Silica") == refusal("{given} needs {missing}")
     }
+  })
+}
+
+test "a swap that's too heavy stops even the reports before it" with scenarios {
+  with_tool(() => {
+    heavy = "Heavy,Feldspar,9000000000000\nHeavy,Whiting,9000000000000\n"
+    write_file("studio/recipes.csv", "{recipe_rows}{heavy}")
+    expect ask("--replace Feldspar --with Whiting")
+      == refusal("the weight of Whiting in Heavy would be too large")
   })
 }
 

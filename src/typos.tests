@@ -88,6 +88,15 @@ test "names that differ only in punctuation or symbols are a mistake" with scena
   })
 }
 
+test "a point with a space after it is a mistake beside either reading" with scenarios {
+  (first, slip) = each(("Iron 15", "punctuation or symbols"), ("Iron 1.5", "spaces"))
+  with_tool(() => {
+    write_file("studio/recipes.csv", "{recipe_rows}{first},Whiting,1\nIron 1. 5,Silica,1\n")
+    expect ask("Clear")
+      == refusal("recipes.csv, line 19: Iron 1. 5 and {first} differ only in {slip}")
+  })
+}
+
 test "names that differ in a numeral, a plus sign or a point stay separate" with scenarios {
   with_tool(() => {
     renamed = recipe_rows.replace("New Clear", "Iron 15").replace("Clear", "Iron 1.5")
