@@ -1,13 +1,8 @@
 import ./catalog { Analysis, Content, Percent }
-import ./samples { cone_10, leach, sample_catalog }
+import ./samples { cone_10, leach, recipe_of, sample_catalog }
 
 fn assess_tile(materials: [Text], weights: [Weight]) -> Assessment {
-  ingredients =
-    List.filled_by(weights.size, i => Ingredient { material: materials[i], weight: weights[i] })
-  assess(sample_catalog(), Recipe { name: "Test", ingredients }, cone_10, Batch {
-    size: 100,
-    step: 0.1,
-  })
+  assess(sample_catalog(), recipe_of(materials, weights), cone_10, Batch { size: 100, step: 0.1 })
 }
 
 test "a recipe that passes needs no adjustments" {

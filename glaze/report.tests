@@ -1,26 +1,35 @@
 import ./catalog { Analysis, Content }
 import ./formula { Total }
-import ./glaze { Ingredient, assess }
+import ./glaze { assess }
 import ./limits { Bound, Limit }
 import ./samples { cone_10, leach, recipe_of, sample_catalog }
 
-fn report_on(silica: Weight, limit: Limit, step: Weight = 0.1) -> Text {
-  recipe = Recipe {
-    name: "Lime",
-    ingredients: [
-      Ingredient { material: "Whiting", weight: 100 },
-      Ingredient { material: "Silica", weight: silica },
-    ],
-  }
+const glass = Limit { oxides: ["SiO2"], min: 2, max: 3 }
+const magnesia = Limit { oxides: ["MgO"], min: 0.1 }  // No sample material can meet this.
+const whiting = recipe_of(["Whiting"], [1])
 
+type Grams = Int where 10 <= it <= 50
+
+fn lime(silica: Weight) -> Recipe { recipe_of(["Whiting", "Silica"], [100, silica], "Lime") }
+
+fn report_on(recipe: Recipe, limits: [Limit], step: Weight = 0.1, bucket: Batch? = none) -> Text {
   batch = Batch { size: 100, step }
-  describe(recipe, "Cone 10", batch, assess(sample_catalog(), recipe, [limit], batch))
+  asked = bucket.map(size => Bucket(sample_catalog(), recipe, limits, size))
+  describe(recipe, "Cone 10", batch, assess(sample_catalog(), recipe, limits, batch), asked)
 }
 
-const glass = Limit { oxides: ["SiO2"], min: 2, max: 3 }
+fn tiles_text(report: Str) -> Text { report.split_text("\n\n").list()[4] }
+fn bucket_text(report: Str) -> Text { report.split_text("\n\n").list()[5] }
+
+// The printed weights in each column of a section's table. A column of dashes has none.
+fn columns_in(section: Str) -> List<List<Number>> {
+  lines = section.lines()[2..].filter(line => not line.starts_with("#"))
+  rows = lines.map(line => line.words().map(word => Number.read(word)))
+  List.filled_by(rows[0].size - 1, column => rows.filter_map(row => row[column + 1]))
+}
 
 test "a whole report" {
-  expect report_on(60.08, glass) == """
+  expect report_on(lime(60.08), [glass]) == """
     Lime at Cone 10: outside the limits
 
     Fluxes  CaO 1.000
@@ -47,10 +56,10 @@ test "a whole report" {
 }
 
 test "a proportion that only just misses a limit isn't shown as meeting it" {
-  expect report_on(120.159999, glass).contains("1.999  2 to 3  low")
-  expect report_on(120.160001, glass).contains("2.000  2 to 3  ok")
-  expect report_on(180.240001, glass).contains("3.001  2 to 3  high")
-  expect report_on(120.17, Limit { oxides: ["SiO2"], min: 2.0001 })
+  expect report_on(lime(120.159999), [glass]).contains("1.999  2 to 3  low")
+  expect report_on(lime(120.160001), [glass]).contains("2.000  2 to 3  ok")
+  expect report_on(lime(180.240001), [glass]).contains("3.001  2 to 3  high")
+  expect report_on(lime(120.17), [Limit { oxides: ["SiO2"], min: 2.0001 }])
     .contains("2.0002  2.0001 or more  ok")
 }
 
@@ -67,15 +76,14 @@ test "a range that's shown lies within the real one" (range: Range, present: Wei
 }
 
 test "the report says why there's nothing to try" {
-  expect report_on(1, Limit { oxides: ["MgO"], min: 0.1 }).contains("No mixture of these")
-  expect report_on(1, glass, step: 25).contains("No batch of 100 in steps of 25 passes.")
+  expect report_on(lime(1), [magnesia]).contains("No mixture of these")
+  expect report_on(lime(1), [glass], step: 25).contains("No batch of 100 in steps of 25 passes.")
 }
 
 test "a search that gave up doesn't tell the potter to stop looking" {
-  recipe = Recipe { name: "Lime", ingredients: [Ingredient { material: "Whiting", weight: 1 }] }
   batch = Batch { size: 100, step: 1 }
-  unsure = Assessment { ..assess(sample_catalog(), recipe, [glass], batch), closest: :gave_up }
-  expect describe(recipe, "Cone 10", batch, unsure)
+  unsure = Assessment { ..assess(sample_catalog(), whiting, [glass], batch), closest: :gave_up }
+  expect describe(whiting, "Cone 10", batch, unsure)
     .contains("No batch of 100 in steps of 1 was found, though one may exist.")
 }
 
@@ -103,10 +111,9 @@ test "a dead end blames the first limit with no width, unless it's a ban" (drawn
 
   (closest, outcome) =
     each((Closest.too_coarse, "passes"), (Closest.gave_up, "was found, though one may exist"))
-  recipe = Recipe { name: "Lime", ingredients: [Ingredient { material: "Whiting", weight: 1 }] }
   batch = Batch { size: 100, step: 1 }
-  stuck = Assessment { ..assess(sample_catalog(), recipe, limits, batch), closest }
-  expect describe(recipe, "Cone 10", batch, stuck).split_text("\n\n").get(4)
+  stuck = Assessment { ..assess(sample_catalog(), whiting, limits, batch), closest }
+  expect tiles_text(describe(whiting, "Cone 10", batch, stuck))
     == "No batch of 100 in steps of 1 {outcome}. {expected}"
 }
 
@@ -115,7 +122,7 @@ test "an oxide's name can't put a control character in the advice" {
 }
 
 test "neither a dead end nor a refusal speaks of food or safety" {
-  recipe = Recipe { name: "Lime", ingredients: [] }
+  recipe = recipe_of([], [])
   problems: List<Problem> = [
     :no_analysis(["Ash"]),
     :incomplete_analysis([Total { material: "Ash", millionths: 500_000 }]),
@@ -123,7 +130,7 @@ test "neither a dead end nor a refusal speaks of food or safety" {
     :no_flux,
     :no_limits,
   ]
-  dead_ends = [report_on(1, Limit { oxides: ["MgO"], min: 0.1 }), report_on(1, glass, step: 25)]
+  dead_ends = [report_on(lime(1), [magnesia]), report_on(lime(1), [glass], step: 25)]
   for text in problems.map(problem => describe_problem(recipe, "Cone 10", problem)) + dead_ends {
     rest = text.trim_suffix(caution).lower_ascii()
     expect not rest.contains("food") and not rest.contains("safe")
@@ -131,36 +138,17 @@ test "neither a dead end nor a refusal speaks of food or safety" {
 }
 
 test "only the caution speaks of food or safety" (silica: Weight) {
-  text = report_on(silica, glass)
+  text = report_on(lime(silica), [glass])
   rest = text.trim_suffix(caution).lower_ascii()
   expect not rest.contains("food") and not rest.contains("safe")
 }
 
-fn leach_recipe(weights: [Weight]) -> Recipe {
-  ingredients =
-    List.filled_by(weights.size, i => Ingredient { material: leach[i], weight: weights[i] })
-  Recipe { name: "Leach", ingredients }
-}
-
-// Each tile's weights, as they're printed.
-fn tiles_in(text: Str) -> List<List<Number>> {
-  rows = text.split_text("\n\n")
-    .list()[4]
-    .lines()[2..2 + leach.size]
-    .map(line => line.words().filter_map(word => Number.read(word)))
-  List.filled_by(rows[0].size, tile => rows.map(row => row[tile]))
-}
-
 // Scaled to 100, the recipe is 34.78, 34.78, 21.74 and 8.70.
 test "the tile that's called the closest isn't further off than an adjustment" {
-  recipe = leach_recipe([40, 40, 25, 10])
-  batch = Batch { size: 100, step: 1 }
-  text = describe(recipe, "Cone 10", batch, assess(sample_catalog(), recipe, cone_10, batch))
+  text = report_on(recipe_of(leach, [40, 40, 25, 10]), cone_10, step: 1)
   expect text.contains("#1: the closest found to the recipe")
-  expect tiles_in(text)[0] == [35, 35, 21, 9]
+  expect columns_in(tiles_text(text))[0] == [35, 35, 21, 9]
 }
-
-type Grams = Int where 10 <= it <= 50
 
 // The weight by which a tile differs from the recipe, when both are scaled to the same total.
 fn weight_off(tile: [Number], grams: [Int]) -> Int {
@@ -174,14 +162,15 @@ test "no tile is closer to the recipe than the first, whatever the search found"
   search_gave_up: Bool,
 ) {
   grams = parts.map(part => Int(part))
-  recipe = leach_recipe(grams.map(count => Weight.units(count * 1_000_000)))
+  recipe = recipe_of(leach, grams.map(count => Weight.units(count * 1_000_000)))
   batch = Batch { size: 100, step: each(0.1, 1, 2) }
   var assessment = assess(sample_catalog(), recipe, cone_10, batch)
   if search_gave_up and not assessment.adjustments.is_empty() { assessment.closest = :gave_up }
 
   text = describe(recipe, "Cone 10", batch, assessment)
-  tiles = tiles_in(text)
+  tiles = columns_in(tiles_text(text))
   expect text.contains("#1: the closest found to the recipe")
+  expect tiles.all(tile => tile.size == leach.size)
   expect tiles.all(tile => weight_off(tiles[0], grams) <= weight_off(tile, grams))
 }
 
@@ -238,21 +227,13 @@ test "a kept material's name can't put a control character in a note" {
     .contains("\u{1b}")
 }
 
-fn lime_report(limit: Limit, bucket: Batch?, silica: Weight = 60.08) -> Text {
-  recipe = recipe_of(["Whiting", "Silica"], [100, silica])
-  batch = Batch { size: 100, step: 0.1 }
-  assessment = assess(sample_catalog(), recipe, [limit], batch)
-  asked = bucket.map(size => Bucket(sample_catalog(), recipe, [limit], size))
-  describe(recipe, "Cone 10", batch, assessment, asked)
-}
-
 fn with_section(text: Str, section: Str) -> Text {
   "{text.trim_suffix(caution)}{section}\n\n{caution}"
 }
 
 test "a bucket's section comes just before the caution, in its own step's places" {
-  expect lime_report(glass, Batch { size: 250, step: 0.25 })
-    == with_section(lime_report(glass, none), """
+  expect report_on(lime(60.08), [glass], bucket: Batch { size: 250, step: 0.25 })
+    == with_section(report_on(lime(60.08), [glass]), """
       For a bucket of 250 in steps of 0.25:
       Tile         #1      #2      #3
       Whiting  113.50  113.50  113.50
@@ -261,8 +242,8 @@ test "a bucket's section comes just before the caution, in its own step's places
 }
 
 test "a bucket that wouldn't pass has no weights, and says why" {
-  expect lime_report(glass, Batch { size: 1000, step: 250 })
-    == with_section(lime_report(glass, none), """
+  expect report_on(lime(60.08), [glass], bucket: Batch { size: 1000, step: 250 })
+    == with_section(report_on(lime(60.08), [glass]), """
       For a bucket of 1000 in steps of 250:
       Tile     #1  #2  #3
       Whiting   -   -   -
@@ -275,15 +256,13 @@ test "a bucket that wouldn't pass has no weights, and says why" {
 test "a bucket's advice is about the limit if it has no width" {
   limits = [glass, Limit { oxides: ["CaO"], min: 1, max: 1 }]
   recipe = recipe_of(["Whiting", "Silica"], [40, 60])
-  batch = Batch { size: 100, step: 0.1 }
-  bucket = Bucket(sample_catalog(), recipe, limits, Batch { size: 1, step: 1 })
-  expect describe(recipe, "Cone 10", batch, assess(sample_catalog(), recipe, limits, batch), bucket)
+  expect report_on(recipe, limits, bucket: Batch { size: 1, step: 1 })
     .contains("rounding. The limit on CaO has no width. Try moving its min and max apart.\n")
 }
 
 test "a report with no tile gains no bucket" {
-  magnesia = Limit { oxides: ["MgO"], min: 0.1 }
-  expect lime_report(magnesia, Batch { size: 500, step: 1 }) == lime_report(magnesia, none)
+  expect report_on(lime(60.08), [magnesia], bucket: Batch { size: 500, step: 1 })
+    == report_on(lime(60.08), [magnesia])
 }
 
 test "any bucket adds one section, and changes nothing else" (
@@ -293,10 +272,10 @@ test "any bucket adds one section, and changes nothing else" (
 ) {
   size = step.units.checked_mul(Int(count)) else return
   if size == 0 { return }
-  text = lime_report(glass, Batch { size: Weight.units(size), step }, silica)
-  section = text.split_text("\n\n").list()[5]
+  text = report_on(lime(silica), [glass], bucket: Batch { size: Weight.units(size), step })
+  section = bucket_text(text)
   expect section.starts_with("For a bucket of ") and not section.contains("safe")
-  expect text == with_section(lime_report(glass, none, silica), section)
+  expect text == with_section(report_on(lime(silica), [glass]), section)
 }
 
 test "a rework's bucket follows its notes, and has no row for the old material" {
@@ -329,12 +308,6 @@ test "a rework's bucket follows its notes, and has no row for the old material" 
     == with_section(describe_rework(swapped, "Cone 10", batch, answer), section)
 }
 
-// Each ingredient's printed weight in each column of a section's table.
-fn columns_in(section: Str, count: Size) -> List<List<Text>> {
-  rows = section.lines()[2..2 + count].map(line => line.words().map(word => copy word))
-  List.filled_by(rows[0].size - 1, column => rows.map(row => row[column + 1]))
-}
-
 type Pinch = Int where 1 <= it <= 30
 
 // The closest tile to a failing recipe, and an adjustment, may leave something out on purpose.
@@ -344,19 +317,16 @@ test "no tile or bucket loses an ingredient to rounding without a word" (
 ) {
   materials = leach + ["Gum"]
   weights = parts.map(part => Weight.units(part * 1_000_000)) + [Weight.units(pinch * 100_000)]
-  recipe = recipe_of(materials, weights)
-  batch = Batch { size: 100, step: each(0.1, 1, 2) }
-  bucket = Bucket(sample_catalog(), recipe, cone_10, Batch { size: 500, step: 10 })
-  assessment = assess(sample_catalog(), recipe, cone_10, batch)
-  sections = describe(recipe, "Cone 10", batch, assessment, bucket).split_text("\n\n").list()
-  for at, tile in columns_in(sections[4], 5) {
+  step: Weight = each(0.1, 1, 2)
+  text = report_on(recipe_of(materials, weights), cone_10, step, Batch { size: 500, step: 10 })
+  (tiles, bucket) = (tiles_text(text), bucket_text(text))
+  is_under_a_step = weights[4].units * 100 < weights.sum().units / 1_000 * step.units / 1_000
+  for at, tile in columns_in(tiles) {
     warning = "\n#{at + 1}: rounding gives Gum 0"
-    is_under_a_step =
-      weights[4].units * 100 < weights.sum().units / 1_000 * batch.step.units / 1_000
-    if Number.read(tile[4]) != 0 {
-      expect columns_in(sections[5], 5)[at][4] != "0" or sections[5].contains(warning)
-    } else if at > 0 or is_under_a_step or assessment.verdict.passes() {
-      expect sections[4].contains(warning)
+    if tile[4] != 0 {
+      expect columns_in(bucket)[at].get(4) != 0 or bucket.contains(warning)
+    } else if at > 0 or is_under_a_step or text.contains(": within the limits") {
+      expect tiles.contains(warning)
     }
   }
 }

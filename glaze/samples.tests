@@ -50,8 +50,8 @@ pub fn judge_for(names: [Text], chosen: [Limit]) -> Judge {
   Judge(sample_catalog(), Blend(sample_catalog(), names), chosen)
 }
 
-pub fn recipe_of(names: [Text], weights: [Weight]) -> Recipe {
+pub fn recipe_of(names: [Text], weights: [Weight], name: Str = "Test") -> Recipe {
   ingredients =
     List.filled_by(names.size, i => Ingredient { material: names[i], weight: weights[i] })
-  Recipe { name: "Test", ingredients }
+  Recipe { name, ingredients }
 }
