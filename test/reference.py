@@ -1,16 +1,14 @@
 #!/usr/bin/env python3
 """Runs the built command on a large made-up studio, and checks its report in exact fractions."""
-import csv
 import itertools
-import os
 import random
 import re
-import subprocess
 from decimal import Decimal
 from fractions import Fraction
 
-from buckets import LARGEST, check_bucket
-from rounding import warnings
+from helpers.buckets import LARGEST, check_bucket
+from helpers.command import cells, run, save
+from helpers.rounding import warnings
 
 FLUXES = {"Li2O": "29.8814", "Na2O": "61.9789", "K2O": "94.196", "MgO": "40.3044", "CaO": "56.0774"}
 OTHERS = {"B2O3": "69.6182", "Al2O3": "101.9613", "Fe2O3": "159.6882", "SiO2": "60.0843"}
@@ -47,13 +45,7 @@ MATERIALS = {f"M{number}": make_analysis() for number in range(2000)}
 RECIPES = [make_recipe(size) for size in list(range(2, 14)) * 25 + [20, 30]]
 
 
-def save(name, rows):
-    with open(f"studio/{name}.csv", "w", newline="") as file:
-        csv.writer(file).writerows(rows)
-
-
 def save_studio():
-    os.mkdir("studio")
     save("oxides", [["oxide", "molecular weight", "flux"]]
          + [[name, weight, "yes" if name in FLUXES else "no"] for name, weight in OXIDES.items()])
     save("materials", [["material", *OXIDES, "LOI"]]
@@ -83,10 +75,6 @@ def standings(recipe):
 
 def passes(recipe):
     return set(standings(recipe)) == {"ok"}
-
-
-def cells(table):
-    return [re.split(r"  +", line) for line in table.splitlines()[1:]]
 
 
 def check_range(recipe, material, shown):
@@ -165,14 +153,14 @@ def check_report(recipe, report, step):
     assert weight_off(recipe, columns[0]) == min(weight_off(recipe, column) for column in columns)
 
 
-def run(*options):
-    ran = subprocess.run([os.environ["PROGRAM"], "studio", "hot", *options], capture_output=True, text=True)
-    assert (ran.returncode, ran.stderr) == (1, ""), ran.stderr
+def all_reports(*options):
+    ran = run("hot", *options, timeout=None)
+    assert ran.returncode == 1
     return re.split(r"\n\n-+\n\n", ran.stdout)
 
 
 def check_run(step, *options):
-    reports = run(*options)
+    reports = all_reports(*options)
     for recipe, report in zip(RECIPES, reports, strict=True):
         try:
             check_report(recipe, report, step)
@@ -192,7 +180,7 @@ def tiles_in(report):
 
 def check_buckets(plain_reports, size, step):
     given = []
-    for plain, report in zip(plain_reports, run("--bucket", size, "--bucket-step", step), strict=True):
+    for plain, report in zip(plain_reports, all_reports("--bucket", size, "--bucket-step", step), strict=True):
         try:
             given += check_bucket(report, plain, tiles_in(plain), passes, size, step)
         except AssertionError:

@@ -4,16 +4,14 @@
 In coarse steps, it tries every batch. With ten materials, the search mustn't stop early or be slow.
 """
 import itertools
-import os
 import random
-import re
-import subprocess
 import time
 from fractions import Fraction
 
-from buckets import LARGEST, check_bucket
-from rounding import warnings
-from shelf import MINERALS, OTHERS, OXIDES, SECONDS, save, save_catalog
+from helpers.buckets import LARGEST, check_bucket
+from helpers.command import cells, run, save
+from helpers.minerals import MINERALS, OTHERS, OXIDES, save_catalog
+from helpers.rounding import warnings
 
 HALF = Fraction(1, 2)
 rng = random.Random(1)
@@ -43,10 +41,6 @@ def formula(recipe):
 
 def three_places(number):
     return f"{int(number * 1000 + HALF) / 1000:.3f}"
-
-
-def cells(table):
-    return [re.split(r"  +", line) for line in table.splitlines()[1:]]
 
 
 class Case:
@@ -88,16 +82,15 @@ class Case:
     def run(self):
         save("recipes", [["recipe", "material", "weight"]] + [["Test", *line] for line in self.recipe.items()])
         save("limits", [["firing", "oxide", "min", "max"]] + [["hot", *limit] for limit in self.limits])
-        command = [os.environ["PROGRAM"], ".", "hot", f"--batch={self.step_count}", "--step=1", f"--replace={self.old}"]
-        command += [f"--with={name}" for name in self.new] + [f"--keep={name}" for name in self.keep]
+        self.options = [f"--batch={self.step_count}", "--step=1", f"--replace={self.old}"]
+        self.options += [f"--with={name}" for name in self.new] + [f"--keep={name}" for name in self.keep]
         started = time.monotonic()
-        self.ran = subprocess.run(command, capture_output=True, text=True, timeout=SECONDS)
+        self.ran = run("hot", *self.options)
         return time.monotonic() - started
 
     def check_report(self):
         """Returns the rework, if there is one, and the sentence about the batch."""
         headline, weights, oxides, remarks, caution = self.ran.stdout.split("\n\n")
-        assert self.ran.stderr == ""
         assert headline == f"Test at hot without {self.old}: " + ["reworked", "no rework"][self.ran.returncode]
         columns, rework = [self.recipe, self.swap], None
         if self.ran.returncode == 0:
@@ -124,9 +117,8 @@ class Case:
 
     def check_buckets(self, rework):
         for size, step in [("2500", "10"), LARGEST]:
-            command = self.ran.args + [f"--bucket={size}", f"--bucket-step={step}"]
-            ran = subprocess.run(command, capture_output=True, text=True, timeout=SECONDS)
-            assert (ran.returncode, ran.stderr) == (self.ran.returncode, "")
+            ran = run("hot", *self.options, f"--bucket={size}", f"--bucket-step={step}")
+            assert ran.returncode == self.ran.returncode
             check_bucket(ran.stdout, self.ran.stdout, {"Rework": rework} if rework else {}, self.passes, size, step)
 
     def check_every_batch(self, rework, sentence):

@@ -1,88 +1,18 @@
 #!/usr/bin/env python3
 """Offers a whole shelf of materials at a weight of 0, and checks that the report isn't held up."""
-import csv
-import os
 import random
-import subprocess
 
-OXIDES = {
-    "Li2O": 29.88, "Na2O": 61.98, "K2O": 94.2, "MgO": 40.3, "CaO": 56.08, "SrO": 103.62,
-    "ZnO": 81.38, "B2O3": 69.62, "Al2O3": 101.96, "SiO2": 60.08,
-}
-OTHERS = ("B2O3", "Al2O3", "SiO2")
-MINERALS = {
-    "Feldspar": {"SiO2": 68.5, "Al2O3": 17, "K2O": 10, "Na2O": 3, "CaO": 0.3},
-    "Silica": {"SiO2": 99.5, "Al2O3": 0.2},
-    "Whiting": {"CaO": 56.1},
-    "Kaolin": {"SiO2": 45.7, "Al2O3": 37.4, "K2O": 0.3, "CaO": 0.2, "MgO": 0.1},
-    "Nepheline": {"SiO2": 60.7, "Al2O3": 23.3, "K2O": 4.6, "Na2O": 9.8, "CaO": 0.7},
-    "Frit": {"SiO2": 46.5, "B2O3": 23.1, "Na2O": 10.3, "CaO": 20.1},
-    "Dolomite": {"CaO": 30.5, "MgO": 21.9},
-    "Spodumene": {"SiO2": 64.6, "Al2O3": 27.4, "Li2O": 8},
-    "Strontium": {"SrO": 70.2},
-    "Zinc": {"ZnO": 99},
-}
-FIRINGS = {
-    "usual": [("K2O+Na2O", 0.1, 0.3), ("CaO", 0.2, 0.6), ("B2O3", 0.15, 0.35), ("Al2O3", 0.25, 0.45), ("SiO2", 2.5, 4)],
-    "narrow": [("K2O+Na2O", 0.24, 0.26), ("CaO", 0.6, 0.63), ("Al2O3", 0.39, 0.41), ("SiO2", 3.5, 3.6)],
-    "exact": [("K2O+Na2O", 0.3, 0.3), ("Al2O3", 0.3, 0.5), ("SiO2", 3, 4)],
-    "fluid": [("SiO2", 1.5, 2.2)],  # About half of a shelf's materials can mend this, each with a tile.
-    "thin": [("SiO2", 2, 2.002)],
-}
-SECONDS = 60  # A run takes under ten. The rest is for a slow machine.
+from helpers.minerals import report, rework, save_studio
+
 rng = random.Random(1)
 
+save_studio(rng, 100, [40, 35, 15, 10])
+assert "#1: the closest" in report("narrow")
+assert ": reworked" in rework("narrow")
 
-def save(name, rows):
-    with open(f"{name}.csv", "w", newline="") as file:
-        csv.writer(file).writerows(rows)
-
-
-def save_catalog(shelf):
-    save("oxides", [["oxide", "molecular weight", "flux"]]
-         + [[name, weight, "no" if name in OTHERS else "yes"] for name, weight in OXIDES.items()])
-    save("materials", [["material", *OXIDES, "LOI"]]
-         + [[name, *map(analysis.get, OXIDES), f"{100 - sum(map(float, analysis.values())):.2f}"]
-            for name, analysis in shelf.items()])
-
-
-def save_studio(shelf_size, weights):
-    """Each mineral comes from several suppliers, whose analyses differ a little."""
-    shelf = {}
-    for number in range(shelf_size):
-        mineral = list(MINERALS)[number % len(MINERALS)]
-        shelf[f"{mineral} {number}"] = {
-            oxide: f"{percent * rng.uniform(0.85, 1):.2f}" for oxide, percent in MINERALS[mineral].items()
-        }
-    save_catalog(shelf)
-    save("recipes", [["recipe", "material", "weight"]]
-         + [["Clear", name, weight] for name, weight in zip(shelf, weights + [0] * shelf_size)])
-    save("limits", [["firing", "oxide", "min", "max"]]
-         + [[name, *limit] for name, limits in FIRINGS.items() for limit in limits])
-
-
-def report(firing, *options):
-    command = [os.environ["PROGRAM"], ".", firing, *options]
-    ran = subprocess.run(command, capture_output=True, text=True, timeout=SECONDS)
-    assert (ran.returncode, ran.stderr) == (1, ""), ran.stderr
-    return ran.stdout
-
-
-def rework(firing):
-    command = [os.environ["PROGRAM"], ".", firing, "--replace", "Feldspar 0", "--with", "Nepheline 4"]
-    ran = subprocess.run(command, capture_output=True, text=True, timeout=SECONDS)
-    assert (ran.returncode, ran.stderr) == (0 if ": reworked" in ran.stdout else 1, ""), ran.stderr
-    return ran.stdout
-
-
-if __name__ == "__main__":
-    save_studio(100, [40, 35, 15, 10])
-    assert "#1: the closest" in report("narrow")
-    assert ": reworked" in rework("narrow")
-
-    # No tile has over twelve weights to round, so each is settled, however many materials it leaves at 0.
-    save_studio(200, [40, 30, 20, 10])
-    bucket = ("--bucket", "2500", "--bucket-step", "10")
-    fluid, thin = report("fluid", *bucket), report("thin", *bucket)
-    assert "#80: " in fluid and "no weights" not in fluid
-    assert "wouldn't pass after rounding" in thin and "may exist" not in thin
+# No tile has over twelve weights to round, so each is settled, however many materials it leaves at 0.
+save_studio(rng, 200, [40, 30, 20, 10])
+bucket = ("--bucket", "2500", "--bucket-step", "10")
+fluid, thin = report("fluid", *bucket), report("thin", *bucket)
+assert "#80: " in fluid and "no weights" not in fluid
+assert "wouldn't pass after rounding" in thin and "may exist" not in thin

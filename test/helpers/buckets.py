@@ -1,9 +1,9 @@
-"""Checks a bucket's section in exact fractions, for reference.py and reworks.py."""
+"""Checks a bucket's section in exact fractions."""
 import itertools
-import re
 from fractions import Fraction
 
-from rounding import shares_of, warnings
+from .command import cells
+from .rounding import shares_of, warnings
 
 LARGEST = ("9223372036854.775807", "0.000001")
 
@@ -48,7 +48,7 @@ def check_bucket(report, plain_report, tiles, passes, size, step):
     assert heading == f"For a bucket of {size} in steps of {step}:"
     places, size, step = len(step.partition(".")[2]), Fraction(size), Fraction(step)
     row_count = 1 + len(next(iter(tiles.values())))
-    names, *columns = zip(*(re.split(r"  +", line) for line in lines[:row_count]), strict=True)
+    names, *columns = zip(*cells(section)[:row_count], strict=True)
     left_out, expected_notes = [], []
     for (title, tile), (shown_title, *shown) in zip(tiles.items(), columns, strict=True):
         assert shown_title == title and list(names[1:]) == list(tile)

@@ -1,4 +1,4 @@
-"""Works out a report's warnings about rounding in exact fractions, for the scripts beside this."""
+"""Works out a report's warnings about rounding in exact fractions."""
 from decimal import ROUND_HALF_UP, Context, Decimal
 from fractions import Fraction
 
