@@ -4,7 +4,7 @@ pub module
 import big { Integer }
 import decimal { split_by_weights }
 import ./catalog { Weight }
-import ./constraints { Constraint, Weighing, are_met, follows_from, in_lowest_terms }
+import ./constraints { Constraint, Weighing, are_met, in_lowest_terms }
 import ./leeway { Range, permissible_range }
 import ./limits { Judge }
 import ./linear { is_scaled }

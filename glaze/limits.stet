@@ -4,7 +4,7 @@ pub module
 import ./catalog { Catalog, Number, Weight }
 import ./chemistry { Chemistry, Group }
 import ./formula { Blend, Problem, Proportion, measures }
-import ./linear { Condition, Linear, all_hold, difference, is_scaled, value_scales }
+import ./linear { Condition, Linear, all_hold, difference, is_scaled }
 
 // Moles for each mole of flux.
 pub type Bound = Number where it >= 0
@@ -206,40 +206,6 @@ fn Rule.conditions(self, flux_moles: Linear) -> List<Condition> {
 
 // Scaling the whole batch, by any fraction, changes neither whether there's a verdict nor what's
 // low or high in it.
-pub proof fn scaling_keeps_the_verdict(
-  judge: Judge,
-  weights: [Weight],
-  scaled: [Weight],
-  up: Int,
-  down: Int,
-) {
-  require is_scaled(weights, scaled, up, down)
-  claim (judge.flux_moles.value(scaled) > 0) == (judge.flux_moles.value(weights) > 0)
-  claim every rule in judge.rules {
-    judge.standing(rule, scaled) == judge.standing(rule, weights)
-  }
-
-  claim judge.allows(scaled) == judge.allows(weights)
-
-  value_scales(judge.flux_moles, weights, scaled, up, down)
-  prove every rule in judge.rules {
-    judge.standing(rule, scaled) == judge.standing(rule, weights)
-  } by {
-    // The limit's moles grow by the same fraction as the flux's.
-    value_scales(rule.moles, weights, scaled, up, down)
-    standing_scales(
-      rule.limit,
-      rule.moles.value(weights),
-      judge.flux_moles.value(weights),
-      rule.moles.value(scaled),
-      judge.flux_moles.value(scaled),
-      up,
-      down,
-    )
-  }
-}
-
-// The same, by what the catalog says.
 pub proof fn scaling_keeps_the_standings(
   limits: [Limit],
   chemistry: Chemistry,

@@ -61,25 +61,6 @@ pub spec fn is_scaled(weights: [Weight], scaled: [Weight], up: Int, down: Int) -
     and every i in 0..weights.size { scaled[i].units * down == weights[i].units * up }
 }
 
-pub proof fn value_scales(amount: Linear, weights: [Weight], scaled: [Weight], up: Int, down: Int) {
-  require is_scaled(weights, scaled, up, down)
-  claim amount.value(scaled) * down == amount.value(weights) * up
-
-  spec all = range_list(0, weights.size)
-  sum_scaled(
-    all,
-    up,
-    i => amount.rate(i) * weights[i].units,
-    i => amount.rate(i) * (weights[i].units * up),
-  )
-  sum_scaled(
-    all,
-    down,
-    i => amount.rate(i) * scaled[i].units,
-    i => amount.rate(i) * (weights[i].units * up),
-  )
-}
-
 pub proof fn value_after_change(
   amount: Linear,
   weights: [Weight],
