@@ -9,15 +9,15 @@ import ./linear { floor_quotient }
 // Differences and multipliers are counted in whole numbers, of which this many make 1.
 pub const unit = 1_000_000_000_000_000
 
-// That a group of materials has more than `count` steps between them, or else no more than that.
-pub data Cut { group: Size, count: Size, is_above: Bool }
+// That a cluster of materials has more than `count` steps between them, or else no more than that.
+pub data Cut { cluster: Size, count: Size, is_above: Bool }
 
 // The isolation is how unlike any of the members the most similar other material is.
-pub data Group { members: List<Bool>, isolation: F64 }
+pub data Cluster { members: List<Bool>, isolation: F64 }
 
 // Its variables are shares of the batch, and each row is divided by a norm to bring it near 1.
 pub type Guide {
-  pub readonly groups: List<Group>,
+  pub readonly clusters: List<Cluster>,
   bounds: Region,
   total: Int,
   constraints: List<Row>,
@@ -33,7 +33,7 @@ pub fn Guide.new(everywhere: [Constraint], difference: Ratio, bounds: Region, to
   // A gap's size is the gap itself, which goes in the costs, and twice what it falls below 0.
   gaps = difference.terms.map(gap => Row { ..row_of(gap, norm, total), penalty: 2.0 })
   Guide {
-    groups: groups_of(gaps, bounds),
+    clusters: clusters_of(gaps, bounds),
     bounds,
     total,
     constraints: everywhere.map(constraint => row_of(constraint, largest_rate(constraint), total)),
@@ -64,9 +64,9 @@ fn quotient(dividend: Integer, divisor: Integer) -> F64 {
   dividend.divide_to_float(divisor) else panic("the potter's numbers have at most 19 digits")
 }
 
-// Returns each material that can vary, and the groups made by joining the most alike, pair by pair.
-// A cut on one of two feldspars achieves little, since the other stands in for it.
-fn groups_of(gaps: [Row], bounds: Region) -> List<Group> {
+// Returns each material that can vary, and the clusters made by joining the most alike, pair by
+// pair. A cut on one of two feldspars achieves little, since the other stands in for it.
+fn clusters_of(gaps: [Row], bounds: Region) -> List<Cluster> {
   var leaders = List.filled_by(bounds.most.size, at => at)
   free = leaders.filter(at => bounds.fewest[at] < bounds.most[at])
   var pairs = List<(F64, Int, Int)>()
@@ -76,18 +76,18 @@ fn groups_of(gaps: [Row], bounds: Region) -> List<Group> {
     }
   }
 
-  var groups = List<Group>()
+  var clusters = List<Cluster>()
   for (isolation, a, b) in pairs.sorted_by(pair => pair.0) {
     (first, second) = (leaders[a], leaders[b])
     if first == second { continue }
     for joined in [first, second] {
-      groups.push(Group { members: leaders.map(leader => leader == joined), isolation })
+      clusters.push(Cluster { members: leaders.map(leader => leader == joined), isolation })
     }
 
     leaders = leaders.map(leader => if leader == second { first } else { leader })
   }
 
-  groups
+  clusters
 }
 
 // There's a multiplier for each constraint and then each cut, and a sign for each gap.
@@ -134,7 +134,7 @@ fn Guide.row_for(self, cut: Cut) -> Row {
   }
 
   Row {
-    rates: @groups[cut.group].members.map(is_member => if is_member { rate } else { 0.0 }),
+    rates: @clusters[cut.cluster].members.map(is_member => if is_member { rate } else { 0.0 }),
     constant,
   }
 }
@@ -169,17 +169,17 @@ pub fn Guide.rounded(self, shares: [F64]) -> List<Int> {
 // whole steps already.
 pub fn Guide.cut(self, shares: [F64]) -> Cut? {
   var chosen: Cut? = none, most_at_stake = -1.0
-  for at, group in @groups {
+  for at, cluster in @clusters {
     var steps = 0.0
-    for material, is_member in group.members {
+    for material, is_member in cluster.members {
       if is_member { steps += shares[material] * F64(@total) }
     }
 
     error = steps.round() - steps
-    if error.abs() < 1e-7 or error.abs() * group.isolation <= most_at_stake { continue }
-    most_at_stake = error.abs() * group.isolation
+    if error.abs() < 1e-7 or error.abs() * cluster.isolation <= most_at_stake { continue }
+    most_at_stake = error.abs() * cluster.isolation
     chosen = Cut {
-      group: at,
+      cluster: at,
       count: steps.floor().to_int_clamped(0, 1 << 53),
       is_above: error > 0.0,
     }

@@ -4,7 +4,7 @@ pub module
 import ./catalog { Catalog, Number, Weight }
 import ./chemistry { Chemistry, Group }
 import ./formula { Blend, Problem, Proportion, measures }
-import ./linear { Condition, Linear, all_hold, difference, is_scaled }
+import ./linear { Condition, Linear, all_hold, is_scaled, subtract_multiples }
 
 // Moles for each mole of flux.
 pub type Bound = Number where it >= 0
@@ -199,9 +199,9 @@ fn Rule.conditions(self, flux_moles: Linear) -> List<Condition> {
       == (standing_of(@limit, @moles.value(weights), flux_moles.value(weights)) == :ok)
   }
 
-  not_low = Condition { amount: difference(@moles, unity, flux_moles, @limit.min.units) }
+  not_low = Condition { amount: subtract_multiples(@moles, unity, flux_moles, @limit.min.units) }
   top = @limit.max else return [not_low]
-  [not_low, Condition { amount: difference(flux_moles, top.units, @moles, unity) }]
+  [not_low, Condition { amount: subtract_multiples(flux_moles, top.units, @moles, unity) }]
 }
 
 // Scaling the whole batch, by any fraction, changes neither whether there's a verdict nor what's

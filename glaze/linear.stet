@@ -81,7 +81,7 @@ pub proof fn value_after_change(
 }
 
 // Returns a * times_a - b * times_b.
-pub fn difference(a: Linear, times_a: Int, b: Linear, times_b: Int) -> Linear {
+pub fn subtract_multiples(a: Linear, times_a: Int, b: Linear, times_b: Int) -> Linear {
   require a.rates.size == b.rates.size
   claim every weights: List<Weight> {
     result.value(weights) == a.value(weights) * times_a - b.value(weights) * times_b

@@ -4,7 +4,7 @@ part refine_lemmas
 
 import big { Integer }
 import ./constraints { Constraint, Ratio, Region, are_met, rules_out_ratio, rules_out_region }
-import ./guide { Advice, Cut, Group, Guide, unit }
+import ./guide { Advice, Cluster, Cut, Guide, unit }
 import ./linear { floor_quotient, is_below }
 import ./search { is_answer, nearest_within, slack, with_total }
 import ./simplex { Stalled }
@@ -90,7 +90,7 @@ fn branch_and_bound(goal: Goal, first: [Int], max_tries: Size, max_work: Size) -
       best is some(found) and (found == was or found.score.value() < was.score.value())
     }
 
-    invariant skipped_some or holds_every_rival(pending, advisor.groups, goal, best)
+    invariant skipped_some or holds_every_rival(pending, advisor.clusters, goal, best)
 
     cuts = pending.pop() else break
     match goal.try_part(advisor, cuts, best, max_tries) {
@@ -107,7 +107,7 @@ fn branch_and_bound(goal: Goal, first: [Int], max_tries: Size, max_work: Size) -
   is_unfinished = skipped_some or not pending.is_empty()
   found = best else return if is_unfinished { :gave_up } else { :ruled_out }
   prove every other: List<Int> {
-    if goal.beats(other, found.steps, 5) { may_beat(goal, other, best) }
+    if goal.beats(other, found.steps, 5) { is_rival(goal, other, best) }
   } by {
     scores_less(goal, other, found, 5)
   }
@@ -123,8 +123,10 @@ fn Goal.try_part(self, advisor: Guide, cuts: [Cut], best: Candidate?, max_tries:
   claim if result is :improved(found) { found.is_right(self) and found.improves_on(best) }
   claim if result is :narrowed(parts) {
     every steps: List<Int> {
-      if @admits(steps) and may_beat(self, steps, best) and is_within(steps, cuts, advisor.groups) {
-        any part in parts { is_within(steps, part, advisor.groups) }
+      if @admits(steps)
+          and is_rival(self, steps, best)
+          and is_within(steps, cuts, advisor.clusters) {
+        any part in parts { is_within(steps, part, advisor.clusters) }
       }
     }
   }
@@ -133,7 +135,7 @@ fn Goal.try_part(self, advisor: Guide, cuts: [Cut], best: Candidate?, max_tries:
   cutoff = best.map(found => found.score.sub_int(tolerance))
   advice = advisor.advise(cuts, cutoff)
   :promising(shares) = advice else {
-    applying = @constraints_within(cuts, advisor.groups)
+    applying = @constraints_within(cuts, advisor.clusters)
     return if @is_ruled_out(applying, cutoff, advice) { :narrowed([]) } else { :stuck }
   }
 
@@ -146,12 +148,12 @@ fn Goal.try_part(self, advisor: Guide, cuts: [Cut], best: Candidate?, max_tries:
   if advisor.cut(shares) is some(cut) { :narrowed(split(cuts, cut)) } else { :stuck }
 }
 
-fn Goal.constraints_within(self, cuts: [Cut], groups: [Group]) -> List<Constraint> {
+fn Goal.constraints_within(self, cuts: [Cut], clusters: [Cluster]) -> List<Constraint> {
   claim every steps: List<Int> {
-    if @admits(steps) and is_within(steps, cuts, groups) { are_met(result, steps) }
+    if @admits(steps) and is_within(steps, cuts, clusters) { are_met(result, steps) }
   }
 
-  with_total(@limits, @start) + cuts.map(cut => constraint_for(cut, groups))
+  with_total(@limits, @start) + cuts.map(cut => constraint_for(cut, clusters))
 }
 
 fn Candidate.improves_on(self, best: Candidate?) -> Bool {
@@ -178,9 +180,9 @@ fn Goal.is_ruled_out(self, applying: [Constraint], cutoff: Integer?, advice: Adv
 fn split(cuts: [Cut], cut: Cut) -> List<List<Cut>> {
   claim result.size == 2
   claim every steps: List<Int> {
-    every groups: List<Group> {
-      if is_within(steps, cuts, groups) {
-        is_within(steps, result[0], groups) or is_within(steps, result[1], groups)
+    every clusters: List<Cluster> {
+      if is_within(steps, cuts, clusters) {
+        is_within(steps, result[0], clusters) or is_within(steps, result[1], clusters)
       }
     }
   }
@@ -188,26 +190,30 @@ fn split(cuts: [Cut], cut: Cut) -> List<List<Cut>> {
   [with_cut(cuts, Cut { ..cut, is_above: not cut.is_above }), with_cut(cuts, cut)]
 }
 
-// A cut supersedes an earlier one on the same side of its group.
+// A cut supersedes an earlier one on the same side of its cluster.
 fn with_cut(cuts: [Cut], cut: Cut) -> List<Cut> {
-  cuts.filter(other => other.group != cut.group or other.is_above != cut.is_above) + [cut]
+  cuts.filter(other => other.cluster != cut.cluster or other.is_above != cut.is_above) + [cut]
 }
 
-fn constraint_for(cut: Cut, groups: [Group]) -> Constraint {
+fn constraint_for(cut: Cut, clusters: [Cluster]) -> Constraint {
   claim every steps: List<Int> {
-    if (steps_in(steps, groups, cut.group) > cut.count) == cut.is_above { result.room(steps) >= 0 }
+    if (steps_in(steps, clusters, cut.cluster) > cut.count) == cut.is_above {
+      result.room(steps) >= 0
+    }
   } by {
     sum_scaled(
       range_list(0, steps.size),
       if cut.is_above { 1 } else { -1 },
-      i => membership(groups, cut.group, i) * steps[i],
+      i => membership(clusters, cut.cluster, i) * steps[i],
       i => result.rate(i) * steps[i],
     )
   }
 
   (rate, constant) = if cut.is_above { (1, -1 - cut.count) } else { (-1, Int(cut.count)) }
   Constraint {
-    rates: groups[cut.group].members.map(is_in => Integer.from_int(if is_in { rate } else { 0 })),
+    rates: clusters[cut.cluster].members.map(
+      is_in => Integer.from_int(if is_in { rate } else { 0 })
+    ),
     constant: Integer.from_int(constant),
   }
 }

@@ -8,22 +8,22 @@ spec fn Candidate.is_right(self, goal: Goal) -> Bool {
     and not goal.difference.is_at_most(@steps, @score.value() - 1, unit)
 }
 
-spec fn is_within(steps: [Int], cuts: [Cut], groups: [Group]) -> Bool {
+spec fn is_within(steps: [Int], cuts: [Cut], clusters: [Cluster]) -> Bool {
   every cut in cuts {
-    (steps_in(steps, groups, cut.group) > cut.count) == cut.is_above
+    (steps_in(steps, clusters, cut.cluster) > cut.count) == cut.is_above
   }
 }
 
-spec fn steps_in(steps: [Int], groups: [Group], group: Size) -> Int {
-  range_list(0, steps.size).sum(i => membership(groups, group, i) * steps[i])
+spec fn steps_in(steps: [Int], clusters: [Cluster], cluster: Size) -> Int {
+  range_list(0, steps.size).sum(i => membership(clusters, cluster, i) * steps[i])
 }
 
-spec fn membership(groups: [Group], group: Size, material: Int) -> Int {
-  if group < groups.size and groups[group].members.get(material) == true { 1 } else { 0 }
+spec fn membership(clusters: [Cluster], cluster: Size, material: Int) -> Int {
+  if cluster < clusters.size and clusters[cluster].members.get(material) == true { 1 } else { 0 }
 }
 
 // An answer is a rival while it may still beat the best one by 0.005.
-spec fn may_beat(goal: Goal, steps: [Int], best: Candidate?) -> Bool {
+spec fn is_rival(goal: Goal, steps: [Int], best: Candidate?) -> Bool {
   found = best else return true
   goal.difference.denominator.room(steps) > 0
     and goal.difference.is_at_most(steps, found.score.value() - tolerance, unit)
@@ -31,13 +31,13 @@ spec fn may_beat(goal: Goal, steps: [Int], best: Candidate?) -> Bool {
 
 spec fn holds_every_rival(
   parts: [List<Cut>],
-  groups: [Group],
+  clusters: [Cluster],
   goal: Goal,
   best: Candidate?,
 ) -> Bool {
   every steps: List<Int> {
-    if goal.admits(steps) and may_beat(goal, steps, best) {
-      any cuts in parts { is_within(steps, cuts, groups) }
+    if goal.admits(steps) and is_rival(goal, steps, best) {
+      any cuts in parts { is_within(steps, cuts, clusters) }
     }
   }
 }
@@ -45,7 +45,7 @@ spec fn holds_every_rival(
 proof fn rivals_only_dwindle(goal: Goal, found: Candidate, best: Candidate?) {
   require found.improves_on(best)
   claim every steps: List<Int> {
-    if may_beat(goal, steps, found) { may_beat(goal, steps, best) }
+    if is_rival(goal, steps, found) { is_rival(goal, steps, best) }
   }
 }
 

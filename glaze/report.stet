@@ -231,7 +231,7 @@ fn rounding_notes(
 }
 
 pub fn describe_rework(
-  swapped: Swap,
+  swap: Swap,
   firing: Str,
   batch: Batch,
   rework: Rework,
@@ -241,10 +241,10 @@ pub fn describe_rework(
 
   outcome: Str = if rework.outcome is :found(_) { "reworked" } else { "no rework" }
   var sections: List<Text> = [
-    headline(swapped.original, "{firing} without {swapped.replaced}", outcome),
-    weights_table(swapped, batch, rework),
+    headline(swap.original, "{firing} without {swap.replaced}", outcome),
+    weights_table(swap, batch, rework),
     oxides_table(rework),
-    batch_sentence(batch, rework) + notes(rework) + rework_rounding(swapped.recipe, batch, rework),
+    batch_sentence(batch, rework) + notes(rework) + rework_rounding(swap.recipe, batch, rework),
   ]
   if bucket is some(asked) and rework.outcome is :found(found) {
     column = BucketColumn {
@@ -254,27 +254,24 @@ pub fn describe_rework(
     }
 
     sections.push(
-      bucket_section("Ingredient", swapped.recipe, asked.batch, [column], found.profile.verdict)
+      bucket_section("Ingredient", swap.recipe, asked.batch, [column], found.profile.verdict)
     )
   }
 
   "{sections.join("\n")}\n{caution}"
 }
 
-pub fn describe_swap_problem(swapped: Swap, firing: Str, problem: Problem) -> Text {
-  describe_problem(swapped.original, "{firing} without {swapped.replaced}", problem)
+pub fn describe_swap_problem(swap: Swap, firing: Str, problem: Problem) -> Text {
+  describe_problem(swap.original, "{firing} without {swap.replaced}", problem)
 }
 
 const column_titles: List<Text> = ["Old", "Swap", "Rework"]
 
-fn weights_table(swapped: Swap, batch: Batch, rework: Rework) -> Text {
-  var columns: List<Map<Text, Text>> = [
-    weight_cells(swapped.original),
-    weight_cells(swapped.recipe),
-  ]
+fn weights_table(swap: Swap, batch: Batch, rework: Rework) -> Text {
+  var columns: List<Map<Text, Text>> = [weight_cells(swap.original), weight_cells(swap.recipe)]
   if rework.outcome is :found(found) {
     var cells = Map<Text, Text>()
-    for at, material in swapped.recipe.materials() {
+    for at, material in swap.recipe.materials() {
       cells[material] = fixed(found.weights[at], places_in(batch.step))
     }
 
@@ -282,7 +279,7 @@ fn weights_table(swapped: Swap, batch: Batch, rework: Rework) -> Text {
   }
 
   var rows: List<List<Text>> = [["Ingredient"] + column_titles[..columns.size]]
-  for material in Set.of(swapped.original.materials() + swapped.recipe.materials()) {
+  for material in Set.of(swap.original.materials() + swap.recipe.materials()) {
     rows.push([material] + columns.map(cells => cells.get(material) else "-"))
   }
 

@@ -175,13 +175,13 @@ test "no tile is closer to the recipe than the first, whatever the search found"
 }
 
 fn rework_report(offered: [Text], keep: [Text], change: fn(edit Rework)) -> Text {
-  swapped = Swap(recipe_of(["Kaolin", "Whiting"], [1.5, 1]), "kaolin", offered)
+  swap = Swap(recipe_of(["Kaolin", "Whiting"], [1.5, 1]), "kaolin", offered)
   batch = Batch { size: 100, step: 0.25 }
   var catalog = sample_catalog()
   catalog.add_material("Magnesia", Analysis { contents: [Content { oxide: "MgO", percent: 100 }] })
-  var answer = rework.rework(catalog, swapped, keep, [glass], batch)
+  var answer = rework.rework(catalog, swap, keep, [glass], batch)
   change(edit answer)
-  describe_rework(swapped, "Cone 10", batch, answer)
+  describe_rework(swap, "Cone 10", batch, answer)
 }
 
 // No column has any MgO, so it gets no row.
@@ -279,9 +279,9 @@ test "any bucket adds one section, and changes nothing else" (
 }
 
 test "a rework's bucket follows its notes, and has no row for the old material" {
-  swapped = Swap(recipe_of(["Kaolin", "Whiting"], [1.5, 1]), "Kaolin", ["Silica"])
+  swap = Swap(recipe_of(["Kaolin", "Whiting"], [1.5, 1]), "Kaolin", ["Silica"])
   batch = Batch { size: 100, step: 1 }
-  answer = rework.rework(sample_catalog(), swapped, ["Whiting"], [glass], batch)
+  answer = rework.rework(sample_catalog(), swap, ["Whiting"], [glass], batch)
   (size, section) = each(
     (
       Batch { size: 2000, step: 10 },
@@ -303,9 +303,9 @@ test "a rework's bucket follows its notes, and has no row for the old material" 
         """,
     ),
   )
-  bucket = Bucket(sample_catalog(), swapped.recipe, [glass], size)
-  expect describe_rework(swapped, "Cone 10", batch, answer, bucket)
-    == with_section(describe_rework(swapped, "Cone 10", batch, answer), section)
+  bucket = Bucket(sample_catalog(), swap.recipe, [glass], size)
+  expect describe_rework(swap, "Cone 10", batch, answer, bucket)
+    == with_section(describe_rework(swap, "Cone 10", batch, answer), section)
 }
 
 type Pinch = Int where 1 <= it <= 30

@@ -80,19 +80,14 @@ pub spec fn Outcome.allows_for(
 }
 
 // Ignores any material in `keep` that the swap doesn't list.
-pub fn rework(
-  catalog: Catalog,
-  swapped: Swap,
-  keep: [Text],
-  limits: [Limit],
-  batch: Batch,
-) -> Rework fails Problem {
-  spec old_weights = swapped.original.weights()
-  spec swap_weights = swapped.recipe.weights()
-  spec before = Chemistry { catalog, materials: swapped.original.materials() }
-  spec after = Chemistry { catalog, materials: swapped.recipe.materials() }
+pub fn rework(catalog: Catalog, swap: Swap, keep: [Text], limits: [Limit], batch: Batch) -> Rework
+    fails Problem {
+  spec old_weights = swap.original.weights()
+  spec swap_weights = swap.recipe.weights()
+  spec before = Chemistry { catalog, materials: swap.original.materials() }
+  spec after = Chemistry { catalog, materials: swap.recipe.materials() }
   spec comparison = Comparison { original: before, given: old_weights, mixed: after }
-  spec kept = which_are_kept(catalog, swapped.recipe.ingredients, keep)
+  spec kept = which_are_kept(catalog, swap.recipe.ingredients, keep)
 
   claim terminates
   claim succeeds
@@ -119,24 +114,24 @@ pub fn rework(
     }
   }
 
-  given = swapped.original.weights()
-  old_blend = Blend(catalog, swapped.original.materials())
+  given = swap.original.weights()
+  old_blend = Blend(catalog, swap.original.materials())
   original = Mixer(catalog, old_blend, limits, old_blend, given).profile(given)
 
-  weights = swapped.recipe.weights()
-  mixer = Mixer(catalog, Blend(catalog, swapped.recipe.materials()), limits, old_blend, given)
-  plain = mixer.profile(weights)
+  weights = swap.recipe.weights()
+  mixer = Mixer(catalog, Blend(catalog, swap.recipe.materials()), limits, old_blend, given)
+  swapped = mixer.profile(weights)
 
-  ingredients = swapped.recipe.ingredients
+  ingredients = swap.recipe.ingredients
   are_kept = which_are_kept(catalog, ingredients, keep)
-  oxides = catalog.all_oxides().filter(oxide => original.lists(oxide) or plain.lists(oxide))
+  oxides = catalog.all_oxides().filter(oxide => original.lists(oxide) or swapped.lists(oxide))
   Rework {
     original,
-    swapped: plain,
+    swapped,
     outcome: mixer.best_batch(weights, are_kept, batch),
     kept: ingredients.filter(item => is_kept(catalog, item, keep)).map(item => item.material),
     oxides,
-    unsupplied: oxides.filter(oxide => original.has(oxide) and not plain.lists(oxide)),
+    unsupplied: oxides.filter(oxide => original.has(oxide) and not swapped.lists(oxide)),
   }
 }
 

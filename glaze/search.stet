@@ -179,7 +179,7 @@ fn round_with_margins(
 }
 
 // Rounds down, and gives the steps that are left over to the shares that lost the most.
-fn rounded(shares: [Share], total: Int) -> List<Int> {
+fn rounded(shares: [MixedNumber], total: Int) -> List<Int> {
   var steps = shares.map(share => share.whole)
   var order = List.filled_by(shares.size, at => at)
   order.sort_with((a, b) => shares[a].rest.compare(shares[b].rest) > 0)
@@ -189,10 +189,15 @@ fn rounded(shares: [Share], total: Int) -> List<Int> {
 }
 
 // An ingredient's steps in a solution, which needn't be whole. `rest` is over its denominator.
-data Share { whole: Int, rest: Integer }
+data MixedNumber { whole: Int, rest: Integer }
 
 // Returns the parts on either side of a share. The nearer comes last, so that it's tried first.
-fn split(region: Region, ingredient: Int, share: Share, denominator: Integer) -> List<Region> {
+fn split(
+  region: Region,
+  ingredient: Int,
+  share: MixedNumber,
+  denominator: Integer,
+) -> List<Region> {
   claim result.size == 2
   claim every steps: List<Int> {
     if region.holds(steps) { result[0].holds(steps) or result[1].holds(steps) }
@@ -271,12 +276,12 @@ pub fn slack(constraint: Constraint, steps: [Int]) -> Integer {
   total
 }
 
-fn shares_of(solution: Solution, start: [Int]) -> List<Share> {
+fn shares_of(solution: Solution, start: [Int]) -> List<MixedNumber> {
   List.filled_by(start.size, at => {
     change = solution.values[at].sub(solution.values[start.size + at])
     division = change.div_rem_floor(solution.denominator) else panic("a denominator is positive")
     whole_change = division.quotient.to_int() else panic("a change is no larger than the batch")
-    Share { whole: start[at] + whole_change, rest: division.remainder }
+    MixedNumber { whole: start[at] + whole_change, rest: division.remainder }
   })
 }
 

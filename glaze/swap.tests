@@ -3,9 +3,9 @@ import ./samples { leach, recipe_of }
 const clear = recipe_of(leach, [40, 30, 20, 10])
 
 test "the first new material takes the old one's weight, and the others join at 0" {
-  swapped = Swap(clear, " FELDSPAR", ["Stone", "kaolin", "Ash"])
-  expect swapped.original == clear and swapped.replaced == "Feldspar"
-  expect swapped.recipe
+  swap = Swap(clear, " FELDSPAR", ["Stone", "kaolin", "Ash"])
+  expect swap.original == clear and swap.replaced == "Feldspar"
+  expect swap.recipe
     == recipe_of(["Silica", "Whiting", "Kaolin", "Stone", "Ash"], [30, 20, 10, 40, 0])
 }
 
@@ -15,9 +15,9 @@ test "a material that's already listed keeps its place and its spelling" {
 }
 
 test "a material that a library caller lists twice is added up, and all of it is replaced" {
-  swapped = Swap(recipe_of(["Ash", "Clay", "ash", "clay"], [1, 2, 4, 8]), "Ash", ["Stone"])
-  expect swapped.original == recipe_of(["Ash", "Clay"], [5, 10])
-  expect swapped.recipe == recipe_of(["Clay", "Stone"], [10, 5])
+  swap = Swap(recipe_of(["Ash", "Clay", "ash", "clay"], [1, 2, 4, 8]), "Ash", ["Stone"])
+  expect swap.original == recipe_of(["Ash", "Clay"], [5, 10])
+  expect swap.recipe == recipe_of(["Clay", "Stone"], [10, 5])
 }
 
 test "a mistake names the material at fault" {

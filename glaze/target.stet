@@ -7,7 +7,7 @@ import ./catalog { Catalog, Oxide, Weight }
 import ./chemistry { Chemistry }
 import ./constraints { Constraint, Ratio, Weighing }
 import ./formula { Blend, Proportion }
-import ./linear { Linear, difference, is_below }
+import ./linear { Linear, is_below, subtract_multiples }
 
 // An old glaze, and the materials of the mixtures that are compared with it. The claims judge the
 // code against this definition of the difference, which never runs.
@@ -77,7 +77,7 @@ internal fn Target.new(catalog: Catalog, original: Blend, given: [Weight], mixed
     }
 
     old_moles = original.moles(:only(oxide)).at(given)
-    gap = difference(mixed.moles(:only(oxide)).times(old_flux), 1, flux.times(old_moles), 1)
+    gap = subtract_multiples(mixed.moles(:only(oxide)).times(old_flux), 1, flux.times(old_moles), 1)
     prove every weights: List<Weight> {
       if weights.size == mixed.materials.size {
         gap.value(weights) == comparison.gap(oxide, weights)

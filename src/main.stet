@@ -173,7 +173,7 @@ fn choose_swaps(studio: Studio, old_material: Str, options: Options) -> List<Swa
   }
 
   for name in options.kept {
-    if swaps.all(swapped => swapped.recipe.ingredient(name) is none) {
+    if swaps.all(swap => swap.recipe.ingredient(name) is none) {
       fail BadInput { message: "can't --keep {name}, because no swap lists it" }
     }
   }
@@ -183,7 +183,7 @@ fn choose_swaps(studio: Studio, old_material: Str, options: Options) -> List<Swa
 
 fn rework_recipe(
   catalog: Catalog,
-  swapped: Swap,
+  swap: Swap,
   keep: [Text],
   firing: Firing,
   batch: Batch,
@@ -191,13 +191,13 @@ fn rework_recipe(
 ) -> (Outcome, Text) {
   claim result.0 == :no_verdict or result.1.ends_with(report.caution)
 
-  answer = rework(catalog, swapped, keep, firing.limits, batch) catch problem {
-    return (:no_verdict, report.describe_swap_problem(swapped, firing.name, problem))
+  answer = rework(catalog, swap, keep, firing.limits, batch) catch problem {
+    return (:no_verdict, report.describe_swap_problem(swap, firing.name, problem))
   }
 
   outcome: Outcome = if answer.outcome is :found(_) { :reworked } else { :no_rework }
-  bucket = bucket_for(catalog, swapped.recipe, firing, bucket_size)
-  (outcome, report.describe_rework(swapped, firing.name, batch, answer, bucket))
+  bucket = bucket_for(catalog, swap.recipe, firing, bucket_size)
+  (outcome, report.describe_rework(swap, firing.name, batch, answer, bucket))
 }
 
 // Prints each report as soon as it's ready, and returns the run's exit code.
@@ -223,7 +223,7 @@ fn run(options: Options) -> u8 {
     swaps = choose_swaps(studio, old_material, options)
     print_reports(
       swaps,
-      swapped => rework_recipe(studio.catalog, swapped, options.kept, firing, batch, bucket),
+      swap => rework_recipe(studio.catalog, swap, options.kept, firing, batch, bucket),
     )
   } else {
     recipes = choose_recipes(studio, options.recipes)
