@@ -1,14 +1,15 @@
 // Scales a tile or a rework to another size, for a scale with another step.
 pub module
 
-import ./batch { Batch, constraints_of, scaled_steps }
+import ./batch { Batch }
 import ./catalog { Catalog, Weight }
 import ./chemistry { Chemistry }
-import ./constraints { Region }
+import ./constraints { Region, constraints_of }
 import ./formula { Blend, Problem }
 import ./glaze { Recipe, can_be_judged }
 import ./limits { Judge, Limit, allows_what_meets, meets, scaling_keeps_the_standings }
 import ./linear { is_scaled }
+import ./scaling { scaled_steps }
 import ./search { is_answer, nearest_within }
 import ./simplex { Stalled }
 

@@ -2,6 +2,7 @@
 // The solver only proposes the multipliers, so a slip in it can't rule out a glaze that passes.
 import big { Integer, Nat }
 import ./catalog { Weight }
+import ./limits { Judge }
 import ./linear { Condition, floor_quotient }
 
 // That constant + the sum of rates[i] * x[i] isn't negative.
@@ -26,6 +27,15 @@ pub spec fn Weighing.is_exact(self) -> Bool {
   @step > 0
     and @steps.size == @weights.size
     and every i, count in @steps { count >= 0 and count * @step == @weights[i].units }
+}
+
+// Restates the limits for the search, which counts in steps.
+pub fn constraints_of(judge: Judge) -> List<Constraint> {
+  claim every weighing: Weighing {
+    if weighing.is_exact() and judge.allows(weighing.weights) { are_met(result, weighing.steps) }
+  }
+
+  judge.conditions().map(in_lowest_terms)
 }
 
 // Restates a condition on weights as a constraint on their steps, of whatever size. Dividing out

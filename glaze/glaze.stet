@@ -2,9 +2,12 @@
 // beside this one offer each part of it. Nothing here can tell whether a glaze is food safe.
 pub module
 
-import ./batch { Batch, Closest, adjust_one, closest, gain_in_share, gap_in_shares }
+import big { Integer }
+import ./adjustment { adjust_one, gain_in_share }
+import ./batch { Batch }
 import ./catalog { Catalog, Weight }
 import ./chemistry { Chemistry }
+import ./closest { Closest, closest }
 import ./formula { Blend, Problem, Term, is_formula }
 import ./leeway { Range, includes, permissible_range }
 import ./limits {
@@ -78,6 +81,22 @@ pub fn Assessment.nearest_suggestion(self, recipe: Recipe) -> List<Weight>? {
   }
 
   nearest
+}
+
+// Adds up how far each ingredient's share is from the recipe's. It's multiplied by both totals, so
+// it only compares batches of one size.
+fn gap_in_shares(recipe: [Weight], batch: [Weight]) -> Integer {
+  require batch.size == recipe.size
+
+  recipe_total = Integer.from_i128(recipe.sum(weight => i128(weight.units)))
+  batch_total = Integer.from_i128(batch.sum(weight => i128(weight.units)))
+  var total = Integer.from_int(0)
+  for at, weight in recipe {
+    gain = recipe_total.mul_int(batch[at].units).sub(batch_total.mul_int(weight.units))
+    total = total.add(gain.abs())
+  }
+
+  total
 }
 
 // All that a recipe needs in order to get a verdict.

@@ -4,9 +4,10 @@ pub module
 import decimal
 import printf { replace_control_chars }
 import unicode { Align, format_table }
-import ./batch { Batch, Closest }
+import ./batch { Batch }
 import ./bucket { Bucket, Scaled }
 import ./catalog { Number, Oxide, Weight }
+import ./closest { Closest }
 import ./formula { Places, Problem, Term }
 import ./glaze { Assessment, Recipe }
 import ./leeway { Range, includes }

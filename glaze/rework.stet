@@ -1,15 +1,19 @@
 // Gets an old glaze back, as nearly as its swap's materials and the potter's limits allow.
 pub module
 
-import ./batch { Batch, closest, constraints_of, default_max_tries, scaled_steps }
+import ./batch { Batch }
 import ./catalog { Catalog, Oxide, Weight }
 import ./chemistry { Chemistry }
+import ./closest { closest }
+import ./constraints { constraints_of }
 import ./formula { Blend, Problem, Proportion, Term, is_formula }
 import ./glaze { can_be_judged }
 import ./keeping { has_kept_weights, is_kept, region_for, which_are_kept }
 import ./limits { Judge, Limit, Verdict, allows_what_meets, are_usable, meets }
 import ./linear { is_scaled }
 import ./refine { Goal, refine }
+import ./scaling { scaled_steps }
+import ./search { default_max_tries }
 import ./swap { Swap }
 import ./target { Comparison, Target }
 
@@ -39,7 +43,7 @@ pub fn Profile.has(self, oxide: Oxide) -> Bool {
 // The weights are in the order of the swap's ingredients.
 pub data Reworked { weights: List<Weight>, profile: Profile, closer_may_exist: Bool }
 
-// `no_mixture`, `too_coarse` and `gave_up` mean what they do in `batch.Closest`.
+// `no_mixture`, `too_coarse` and `gave_up` mean what they do in `closest.Closest`.
 pub type Outcome =
   | found(Reworked)
   | no_mixture

@@ -27,6 +27,8 @@ pub fn is_possible(limits: [Constraint], ingredients: Size) -> Bool {
   false
 }
 
+pub const default_max_tries = 2_000
+
 // A try costs more as a recipe grows, so the solver's work is limited too. With a handful of
 // limits, this is about ten seconds. A tenth of it loses batches that take a long search to find.
 const default_max_work = 50_000_000
