@@ -43,6 +43,14 @@ internal fn Batch.weigh(self, judge: Judge, steps: [Int]) -> List<Weight>? {
   if judge.passes(weighed) { weighed } else { none }
 }
 
+// The same for a search's answer, which can only be unsound if the search has a bug.
+internal fn Batch.weigh_answer(self, judge: Judge, steps: [Int]) -> List<Weight> {
+  claim @is_sound(judge, result) and @weighing(result).steps == steps
+
+  if steps.sum() != @step_count() { panic("the search changed the batch's size") }
+  @weigh(judge, steps) else panic("the search broke a limit")
+}
+
 internal spec fn Batch.weighing(self, weights: List<Weight>) -> Weighing {
   require @is_made_of(weights)
   claim result.is_exact() and result.weights == weights and result.steps.sum() == @step_count()

@@ -129,11 +129,8 @@ fn Bucket.round_another_way(self, tile: [Weight], plain: [Int]) -> Scaled {
   outcome = nearest_within(bounds, on_steps, plain, max_tries, work) catch Stalled(_) { :gave_up }
   match outcome {
     :found(steps) => {
-      if steps.sum() != @batch.step_count() { panic("the search changed the bucket's size") }
       if not bounds.contains(steps) { panic("the search left its bounds") }
-      weights = @batch.weigh(@judge, steps) else panic("the search broke a limit")
-      prove @batch.weighing(weights).steps == steps
-      :found(weights)
+      :found(@batch.weigh_answer(@judge, steps))
     }
     :ruled_out => {
       prove every other: List<Weight> {

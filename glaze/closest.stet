@@ -1,11 +1,11 @@
 // Finds the batch that passes and is closest to a recipe, changing any of its ingredients.
 pub module
 
-import decimal { split_by_weights }
 import ./batch { Batch }
 import ./catalog { Weight }
-import ./constraints { Weighing, constraints_of }
+import ./constraints { constraints_of }
 import ./limits { Judge }
+import ./scaling { scaled_steps }
 import ./search { default_max_tries }
 import ./simplex { Stalled }
 
@@ -34,39 +34,22 @@ pub fn closest(
     every other: List<Weight> { not batch.is_sound(judge, other) }
   }
 
-  units = weights.map(weight => weight.units)
-  plain = split_by_weights(batch.step_count(), units) else panic("an ingredient weighs something")
-  if batch.weigh(judge, plain) is some(rounded) { return :found(rounded) }
+  if batch.weigh(judge, scaled_steps(weights, batch)) is some(plain) { return :found(plain) }
 
+  units = weights.map(weight => weight.units)
   on_steps = constraints_of(judge)
   start = search.even_start(batch.step_count(), units, on_steps)
-  outcome: search.Outcome = {
-    if not search.is_possible(on_steps, weights.size) {
-      prove every mixture: List<Weight> {
-        mixture.size != weights.size or not judge.allows(mixture)
-      } by {
-        prove Weighing {
-          weights: mixture,
-          steps: mixture.map(weight => weight.units),
-          step: 1,
-        }.is_exact()
-      }
-
-      return :no_mixture
-    }
-
-    match search.nearest(on_steps, start, max_tries) {
-      :found(steps) => :found(search.share_fairly(on_steps, start, units, steps))
-      other => other
-    }
+  outcome = {
+    if not search.is_possible(on_steps, weights.size) { return :no_mixture }
+    search.nearest(on_steps, start, max_tries)
   } catch Stalled(_) {
     return :gave_up
   }
 
   match outcome {
     :found(steps) => {
-      if steps.sum() != batch.step_count() { panic("the search changed the batch's size") }
-      :found(batch.weigh(judge, steps) else panic("the search broke a limit"))
+      fair = search.share_fairly(on_steps, start, units, steps) catch Stalled(_) { return :gave_up }
+      :found(batch.weigh_answer(judge, fair))
     }
     :ruled_out => {
       // A sound batch's steps would be an answer that the search has ruled out.

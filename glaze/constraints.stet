@@ -35,6 +35,14 @@ pub fn constraints_of(judge: Judge) -> List<Constraint> {
     if weighing.is_exact() and judge.allows(weighing.weights) { are_met(result, weighing.steps) }
   }
 
+  // Any mixture is in whole steps of a Weight's smallest unit.
+  claim every mixture: List<Weight> {
+    if judge.allows(mixture) { are_met(result, mixture.map(weight => weight.units)) }
+  } by {
+    spec units = mixture.map(weight => weight.units)
+    prove Weighing { weights: mixture, steps: units, step: 1 }.is_exact()
+  }
+
   judge.conditions().map(in_lowest_terms)
 }
 

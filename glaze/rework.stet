@@ -4,7 +4,6 @@ pub module
 import ./batch { Batch }
 import ./catalog { Catalog, Oxide, Weight }
 import ./chemistry { Chemistry }
-import ./closest { closest }
 import ./constraints { constraints_of }
 import ./formula { Blend, Problem, Proportion, Term, is_formula }
 import ./glaze { can_be_judged }
@@ -13,7 +12,8 @@ import ./limits { Judge, Limit, Verdict, allows_what_meets, are_usable, meets }
 import ./linear { is_scaled }
 import ./refine { Goal, refine }
 import ./scaling { scaled_steps }
-import ./search { default_max_tries }
+import ./search { default_max_tries, is_possible }
+import ./simplex { Stalled }
 import ./swap { Swap }
 import ./target { Comparison, Target }
 
@@ -203,9 +203,7 @@ fn Mixer.best_batch(self, weights: [Weight], are_kept: [Bool], batch: Batch) -> 
   }
 
   proof allows_what_meets(@judge, @limits, @comparison.mixed)
-
-  // allow(slow-guard): one more pass over the weights costs nothing beside the search.
-  if closest(@judge, weights, batch, max_tries: 0) is :no_mixture { return :no_mixture }
+  if @rules_out_every_mixture() { return :no_mixture }
   outcome = @search(weights, are_kept, batch)
 
   // The kept weights aren't to blame if no batch would pass without them.
@@ -215,6 +213,15 @@ fn Mixer.best_batch(self, weights: [Weight], are_kept: [Bool], batch: Batch) -> 
   } else {
     outcome
   }
+}
+
+// A solver that stalls has ruled nothing out.
+fn Mixer.rules_out_every_mixture(self) -> Bool {
+  claim every mixture: List<Weight> {
+    if result and mixture.size == @judge.ingredient_count() { not @judge.allows(mixture) }
+  }
+
+  not (is_possible(constraints_of(@judge), @judge.ingredient_count()) catch Stalled(_) { true })
 }
 
 fn Mixer.search(self, weights: [Weight], are_kept: [Bool], batch: Batch) -> Outcome {
@@ -234,8 +241,7 @@ fn Mixer.search(self, weights: [Weight], are_kept: [Bool], batch: Batch) -> Outc
   goal = @goal(weights, are_kept, batch)
   match refine(goal, default_max_tries) {
     :found(steps, closer_may_exist) => {
-      found = batch.weigh(@judge, steps) else panic("the search broke a limit")
-      prove batch.weighing(found).steps == steps
+      found = batch.weigh_answer(@judge, steps)
       profile = @profile(found) catch _ { panic("a batch that passes has some flux") }
       :found(Reworked { weights: found, profile, closer_may_exist })
     }
