@@ -66,9 +66,9 @@ test "rounding with margins stops when its tries run out" {
     },
   ]
   start = [0, 9]
-  program = program_for(with_total(limits, start), start, Region { fewest: [0, 0], most: [9, 9] })
-  expect round_with_margins(program, limits, start, 1) is none
-  expect round_with_margins(program, limits, start, 2) == [3, 6]
+  relaxation = Relaxation(limits, start, Region { fewest: [0, 0], most: [9, 9] })
+  expect relaxation.round_with_margins(1) is none
+  expect relaxation.round_with_margins(2) == [3, 6]
 }
 
 test "running out of work rules nothing out, and keeps the answer that was found" {

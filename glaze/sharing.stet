@@ -86,8 +86,7 @@ type Sharer {
   limits: List<Constraint>,  // The last caps the total of the materials that weigh 0.
   best: List<Int>,
   settled: Region,  // Every later answer has to be in here.
-  program: Program,
-  region: Region,  // The program was last solved for this.
+  relaxation: Relaxation,
   max_work: Int = 0,
 }
 
@@ -99,11 +98,11 @@ fn Sharer.new(given: [Constraint], start: [Int], weights: [Int], found: [Int]) -
 
   limits = given + [cap]
   region = Region.up_to(start.sum(), start.size)
-  program = program_for(with_total(limits, start), start, region)
-  Sharer { start, weights, limits, best: found, settled: region, program, region }
+  relaxation = Relaxation(limits, start, region)
+  Sharer { start, weights, limits, best: found, settled: region, relaxation }
 }
 
-fn Sharer.begin_aim(edit self) { @max_work = @program.work + work_per_aim }
+fn Sharer.begin_aim(edit self) { @max_work = @relaxation.work() + work_per_aim }
 
 // In proportion, a material that's only offered would get nothing.
 fn Sharer.use_least_of(edit self, offered: [Int]) {
@@ -126,7 +125,7 @@ fn Sharer.try_cap(edit self, at: Int, most: Int) -> Bool {
 
 fn Sharer.cap_offered(edit self, most: Int) {
   edit cap = @limits[@limits.size - 1]
-  @program.loosen(@program.constraint_count() - 1, Integer.from_int(most).sub(cap.constant))
+  @relaxation.set_constant(@limits.size - 1, most)
   cap.constant = Integer.from_int(most)
 }
 
@@ -254,23 +253,19 @@ fn Sharer.find_within(edit self, bounds: Region) -> List<Int>? {
   moved = steps_moved(@start, @best)
   var pending: List<Region> = [bounds]
   for tries in 0..tries_per_look {
-    if @program.work > @max_work { break }
-    next = pending.pop() else break
-    change_region(edit @program, @region, next)
-    @region = next
+    if @relaxation.work() > @max_work { break }
+    region = pending.pop() else break
+    match @relaxation.try_region(region, moved) {
+      :whole(steps) => return steps
+      :split(parts) => pending.append(parts)
+      :too_far | :impossible(_) => continue
+    }
 
-    :solved(solution) = @program.solve() else continue
-    if not may_beat(solution, moved + 1) { continue }
-    shares = shares_of(solution, @start)
-    at = shares.find_where(share => not share.rest.is_zero())
-      else return shares.map(share => share.whole)
     if tries == 0
-        and round_with_margins(copy @program, @limits, @start, tries_per_look) is some(steps)
+        and @relaxation.round_with_margins(tries_per_look) is some(steps)
         and steps_moved(@start, steps) <= moved {
       return steps
     }
-
-    pending.append(split(@region, at, shares[at], solution.denominator))
   }
 
   none
