@@ -1,5 +1,14 @@
 // Chooses among the answers that move equally few steps. There are many when a material has to go,
 // and the solver would give all of its steps to the first ingredient that could take them.
+//
+// An ingredient is "offered" if it weighs 0 in the recipe, and "listed" otherwise. There are three
+// aims, and each chooses only among the answers that the earlier ones leave:
+// 1. Use as little as possible of what's offered.
+// 2. Make the highest gain for an ingredient's weight as low as it can be, then the next highest.
+// 3. Change the lightest listed ingredient least, then the next lightest, and then those offered.
+//
+// If that leaves an ingredient with a gain that no limit needs, it's capped at its plain share, and
+// the aims begin again. An aim that runs out of work keeps the best answer that it has.
 part of search
 
 // These limit each look for a better answer, and the work on each aim, which is under a second.
@@ -29,26 +38,39 @@ fn shared_among(takers: [Int], total: Int, weights: [Int]) -> List<Int> {
   steps
 }
 
+// What an answer has to stay within, besides the limits.
+data Allowance {
+  region: Region,
+  most_offered: Int,  // The steps of all the offered ingredients together.
+}
+
+// The best answer so far, and what the aims so far ask of any later one.
+data Draft { steps: List<Int>, settled: Allowance }
+
 // Returns an answer that moves no more steps than `found` does, and shares them as nearly as it can
-// in proportion to the weights. An ingredient is "offered" if it weighs 0, and "listed" otherwise.
+// in proportion to the weights.
 pub fn share_fairly(limits: [Constraint], start: [Int], weights: [Int], found: [Int]) -> List<Int> {
   order = lightest_first(weights, limits)
   offered = order.filter(at => weights[at] == 0)
   listed = order.filter(at => weights[at] > 0)
-  var sharer = Sharer(limits, start, weights, found)
-
-  // Each aim keeps what the earlier ones settled. Once a gain is capped, they start again.
+  total = start.sum()
+  anything = Allowance { region: Region.up_to(total, start.size), most_offered: total }
+  var sharer = Sharer(limits, start, weights, anything)
+  var draft = Draft { steps: found, settled: anything }
   for _ in 0..=order.size {
-    sharer.use_least_of(offered)
-    caps = sharer.settled
-    sharer.level_gains(listed)
-    sharer.change_least(listed)
-    sharer.change_least(offered)
-    sharer.settled = caps
-    if not sharer.cap_needless_gains(order) { break }
+    sparing = sharer.use_least_of(offered, draft)
+    draft = sharer.level_gains(listed, sparing)
+    draft = sharer.change_least(listed, draft)
+    draft = sharer.change_least(offered, draft)
+
+    // The last two aims have pinned every ingredient, which would leave nowhere for the steps that
+    // a cap frees. So only the earlier caps stay, and what the first aim left out. With less
+    // padding there has to be more of all the rest, so the total that's offered may rise too.
+    draft.settled = Allowance { region: sparing.settled.region, most_offered: total }
+    if not sharer.cap_needless_gains(order, edit draft) { break }
   }
 
-  sharer.best
+  draft.steps
 }
 
 // Equal weights are ordered by their chemistry, so that the order of the rows settles no tie.
@@ -63,13 +85,19 @@ fn lightest_first(weights: [Int], limits: [Constraint]) -> List<Int> {
   order
 }
 
-// Returns the least number that can be reached, given that `from` can.
-fn lowest<E>(from: Int, can_reach: fn(Int) -> Bool fails E) -> Int {
-  var reached = from, stride = min(from, 1)
+// Returns the least number that `look` can reach, and the answer that reaches it, given that
+// `first` reaches `from`. `look` is passed a number to try, and the latest answer.
+fn lowest<E>(
+  from: Int,
+  first: [Int],
+  look: fn(Int, [Int]) -> List<Int>? fails E,
+) -> (Int, List<Int>) {
+  var reached = from, latest = copy first, stride = min(from, 1)
   while stride > 0 {
     decreases (reached, stride)
 
-    if can_reach(reached - stride) {
+    if look(reached - stride, latest) is some(steps) {
+      latest = steps
       reached -= stride
       stride = if stride <= reached / 2 { 2 * stride } else { reached }
     } else {
@@ -77,88 +105,90 @@ fn lowest<E>(from: Int, can_reach: fn(Int) -> Bool fails E) -> Int {
     }
   }
 
-  reached
+  (reached, latest)
 }
 
+// It holds no answer. Its methods change only where the solver resumes, and how long it may work.
 type Sharer {
   start: List<Int>,
   weights: List<Int>,
-  limits: List<Constraint>,  // The last caps the total of the materials that weigh 0.
-  best: List<Int>,
-  settled: Region,  // Every later answer has to be in here.
+  limits: List<Constraint>,
   relaxation: Relaxation,
+  offer_cap: Size,  // Which of the relaxation's limits enforces `most_offered`.
   max_work: Int = 0,
 }
 
-fn Sharer.new(given: [Constraint], start: [Int], weights: [Int], found: [Int]) -> Sharer {
+fn Sharer.new(limits: [Constraint], start: [Int], weights: [Int], allowed: Allowance) -> Sharer {
   cap = Constraint {
     rates: weights.map(weight => Integer.from_int(if weight == 0 { -1 } else { 0 })),
-    constant: Integer.from_int(start.sum()),
+    constant: Integer.from_int(allowed.most_offered),
   }
 
-  limits = given + [cap]
-  region = Region.up_to(start.sum(), start.size)
-  relaxation = Relaxation(limits, start, region)
-  Sharer { start, weights, limits, best: found, settled: region, relaxation }
+  relaxation = Relaxation(limits + [cap], start, allowed.region)
+  Sharer { start, weights, limits, relaxation, offer_cap: limits.size }
 }
 
-fn Sharer.begin_aim(edit self) { @max_work = @relaxation.work() + work_per_aim }
+fn Sharer.renew_work(edit self) { @max_work = @relaxation.work() + work_per_aim }
 
-// In proportion, a material that's only offered would get nothing.
-fn Sharer.use_least_of(edit self, offered: [Int]) {
-  @begin_aim()
-  @cap_offered(lowest(offered.sum(at => @best[at]), most => {
-    @cap_offered(most)
-    @look_within(@settled)
-  }))
+// The first aim. In proportion, a material that's only offered would get nothing.
+fn Sharer.use_least_of(edit self, offered: [Int], take draft: Draft) -> Draft {
+  @renew_work()
+  (least, steps) = lowest(offered.sum(at => draft.steps[at]), draft.steps, (most, latest) => {
+    @answer_within(Allowance { ..draft.settled, most_offered: most }, latest)
+  })
 
-  for at in offered { _ = @try_cap(at, 0) }
+  draft.steps = steps
+  draft.settled.most_offered = least
+  for at in offered { draft = @with_cap(draft, at, 0) else continue }
+  draft
 }
 
-fn Sharer.try_cap(edit self, at: Int, most: Int) -> Bool {
-  var bounds = @settled
-  bounds.most[at] = most
-  if not @look_within(bounds) { return false }
-  @settled = bounds
-  true
+// Returns none if it finds no answer with so little of the ingredient.
+fn Sharer.with_cap(edit self, draft: Draft, at: Int, most: Int) -> Draft? {
+  var settled = draft.settled
+  settled.region.most[at] = most
+  Draft { steps: try @answer_within(settled, draft.steps), settled }
 }
 
-fn Sharer.cap_offered(edit self, most: Int) {
-  edit cap = @limits[@limits.size - 1]
-  @relaxation.set_constant(@limits.size - 1, most)
-  cap.constant = Integer.from_int(most)
-}
-
-// Makes the highest gain for its weight as low as it can be, and then the next highest, and so on.
-fn Sharer.level_gains(edit self, listed: [Int]) {
-  @begin_aim()
+// The second aim. The highest gain is pinned once it can't be lowered.
+fn Sharer.level_gains(edit self, listed: [Int], take draft: Draft) -> Draft {
+  @renew_work()
   var free = copy listed
   for _ in 0..passes_per_ingredient * listed.size {
-    place = @highest_gain(free) else break
+    place = @highest_gain(draft.steps, free) else break
     at = free[place]
-    gain = @gain(at)
-    if lowest(gain, most => @look_within(@below_level(free, place, most + 1))) == gain {
-      @settled.fewest[at] = @best[at]
-      @settled.most[at] = @best[at]
+    gain = @gain(draft.steps, at)
+    (least, steps) = lowest(gain, draft.steps, (most, latest) => {
+      @answer_within(@below_level(draft.settled, free, place, most + 1), latest)
+    })
+
+    draft.steps = steps
+    if least == gain {
+      draft.settled.region.fewest[at] = draft.steps[at]
+      draft.settled.region.most[at] = draft.steps[at]
       _ = free.remove(place)
     }
   }
 
-  for at in free { @settled.most[at] = max(@start[at], @best[at]) }
+  for at in free {
+    draft.settled.region.most[at] = max(@start[at], draft.steps[at])
+  }
+
+  draft
 }
 
-fn Sharer.gain(self, at: Int) -> Int { @best[at] - @start[at] }
+fn Sharer.gain(self, steps: [Int], at: Int) -> Int { steps[at] - @start[at] }
 
 // A gain's level is the gain less half a step, over the weight. The half rounds each share to the
 // nearest step. Of two at one level, the lighter counts as higher, so a tie doesn't go to a
 // colorant.
-fn Sharer.highest_gain(self, free: [Int]) -> Int? {
+fn Sharer.highest_gain(self, steps: [Int], free: [Int]) -> Int? {
   var highest: Int? = none
   for place, at in free {
-    if @gain(at) <= 0 { continue }
+    if @gain(steps, at) <= 0 { continue }
     if highest is some(other)
-        and half_steps(@gain(at)) * @weights[free[other]]
-          <= half_steps(@gain(free[other])) * @weights[at] {
+        and half_steps(@gain(steps, at)) * @weights[free[other]]
+          <= half_steps(@gain(steps, free[other])) * @weights[at] {
       continue
     }
 
@@ -171,62 +201,64 @@ fn Sharer.highest_gain(self, free: [Int]) -> Int? {
 fn half_steps(gain: Int) -> i128 { 2 * i128(gain) - 1 }
 
 // Keeps all the free ingredients below the level that one of them would have with some gain.
-fn Sharer.below_level(self, free: [Int], place: Int, gain: Int) -> Region {
-  var bounds = @settled
+fn Sharer.below_level(self, settled: Allowance, free: [Int], place: Int, gain: Int) -> Allowance {
+  var region = settled.region
   weight = i128(@weights[free[place]])
   for other, at in free {
     tie = if other <= place { 1 } else { 0 }
     most_gain = (half_steps(gain) * @weights[at] + weight - tie) / (2 * weight)
-    bounds.most[at] = Int(min(@start[at] + most_gain, i128(bounds.most[at])))
+    region.most[at] = Int(min(@start[at] + most_gain, i128(region.most[at])))
   }
 
-  bounds
+  Allowance { ..settled, region }
 }
 
-// Where there's still a choice of what to change, the first of these is spared the most.
-fn Sharer.change_least(edit self, ingredients: [Int]) {
-  @begin_aim()
+// The third aim. The first of these ingredients is spared the most.
+fn Sharer.change_least(edit self, ingredients: [Int], take draft: Draft) -> Draft {
+  @renew_work()
   for at in ingredients {
-    if @settled.fewest[at] == @settled.most[at] { continue }
-    change = lowest(@gain(at).abs(), most => @look_within(@near_start(at, most)))
-    @settled = @near_start(at, change)
+    if draft.settled.region.fewest[at] == draft.settled.region.most[at] { continue }
+    (change, steps) = lowest(@gain(draft.steps, at).abs(), draft.steps, (most, latest) => {
+      @answer_within(@near_start(draft.settled, at, most), latest)
+    })
+
+    draft = Draft { steps, settled: @near_start(draft.settled, at, change) }
   }
+
+  draft
 }
 
-// An ingredient that weighs something has lost steps, if any, and one that's offered has gained
-// them.
-fn Sharer.near_start(self, at: Int, change: Int) -> Region {
-  var bounds = @settled
-  if @weights[at] > 0 { bounds.fewest[at] = @start[at] - change } else { bounds.most[at] = change }
-  bounds
+// By now a listed ingredient can only have lost steps. An offered one can only have gained them.
+fn Sharer.near_start(self, settled: Allowance, at: Int, change: Int) -> Allowance {
+  var region = settled.region
+  if @weights[at] > 0 { region.fewest[at] = @start[at] - change } else { region.most[at] = change }
+  Allowance { ..settled, region }
 }
 
-// The other aims would pad the batch, even with a colorant, to shave a gain that the limits force.
-// So an ingredient is capped at its plain share if the glaze passes without its gain. Scaling
-// that glaze up to the batch would meet all these caps at once. Returns whether any was capped.
-fn Sharer.cap_needless_gains(edit self, order: [Int]) -> Bool {
-  @begin_aim()
-  takers = order.filter(at => @gain(at) >= 0)
+// The aims would pad the batch, even with a colorant, to shave a gain that the limits force. So an
+// ingredient is capped at its plain share if the glaze passes without its gain. Scaling that glaze
+// up to the batch would meet all these caps at once. Returns whether any was capped.
+fn Sharer.cap_needless_gains(edit self, order: [Int], edit draft: Draft) -> Bool {
+  @renew_work()
+  takers = order.filter(at => @gain(draft.steps, at) >= 0)
   if takers.all(at => @weights[at] == 0) { return false }
-  shares = @plain_shares(takers)
-  @cap_offered(@start.sum())  // With less padding, there has to be more of all the rest.
-  var trimmed = @best, has_capped = false
+  shares = @plain_shares(takers, steps_moved(@start, draft.steps))
+  var trimmed = draft.steps, has_capped = false
   for at in takers {
     if trimmed[at] <= @start[at] + shares[at] { continue }
     var without = trimmed
     without[at] = @start[at]
-    if @passes(without) and @try_cap(at, @start[at] + shares[at]) {
-      trimmed = without
-      has_capped = true
-    }
+    if @limits.any(limit => slack(limit, without).sign() < 0) { continue }
+    draft = @with_cap(draft, at, @start[at] + shares[at]) else continue
+    trimmed = without
+    has_capped = true
   }
 
   has_capped
 }
 
 // These leave room for all the steps that are moved, and for rounding each share to the nearest.
-fn Sharer.plain_shares(self, takers: [Int]) -> List<Int> {
-  moved = steps_moved(@start, @best)
+fn Sharer.plain_shares(self, takers: [Int], moved: Int) -> List<Int> {
   total = takers.sum(at => i128(@weights[at]))
   var shares = shared_among(takers, moved, @weights)
   for at in takers {
@@ -236,29 +268,20 @@ fn Sharer.plain_shares(self, takers: [Int]) -> List<Int> {
   shares
 }
 
-fn Sharer.passes(self, steps: [Int]) -> Bool {
-  @limits.all(limit => slack(limit, steps).sign() >= 0)
-}
+// Returns the latest answer if it's allowed, or else the first that's found to move no more steps.
+fn Sharer.answer_within(edit self, allowed: Allowance, latest: [Int]) -> List<Int>? {
+  if @is_within(allowed, latest) { return latest }
 
-// Returns whether there's now a best answer within the bounds.
-fn Sharer.look_within(edit self, bounds: Region) -> Bool {
-  if bounds.contains(@best) and @passes(@best) { return true }
-
-  @best = @find_within(bounds) else return false
-  true
-}
-
-// Returns the first answer that moves no more steps than the best one does.
-fn Sharer.find_within(edit self, bounds: Region) -> List<Int>? {
-  moved = steps_moved(@start, @best)
-  var pending: List<Region> = [bounds]
+  moved = steps_moved(@start, latest)
+  @relaxation.set_constant(@offer_cap, allowed.most_offered)
+  var pending: List<Region> = [allowed.region]
   for tries in 0..tries_per_look {
     if @relaxation.work() > @max_work { break }
     region = pending.pop() else break
     match @relaxation.try_region(region, moved) {
       :whole(steps) => return steps
       :split(parts) => pending.append(parts)
-      :too_far | :impossible(_) => continue
+      :too_far | :impossible(_) => continue  // A wrong reason could only make the tile less even.
     }
 
     if tries == 0
@@ -269,4 +292,13 @@ fn Sharer.find_within(edit self, bounds: Region) -> List<Int>? {
   }
 
   none
+}
+
+fn Sharer.is_within(self, allowed: Allowance, steps: [Int]) -> Bool {
+  var offered = 0
+  for at, count in steps {
+    if @weights[at] == 0 { offered += count }
+  }
+
+  allowed.region.contains(steps) and offered <= allowed.most_offered
 }
