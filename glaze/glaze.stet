@@ -15,6 +15,7 @@ import ./limits {
 }
 import ./linear { is_scaled }
 import ./names { name_key }
+import ./rounding { Origin }
 
 pub data Ingredient { material: Text, weight: Weight }
 pub data Recipe { name: Text, ingredients: List<Ingredient> }
@@ -69,18 +70,41 @@ pub fn Assessment.nearest_suggestion(self, recipe: Recipe) -> List<Weight>? {
     @closest == :found(weights) or @adjustments.any(change => change.weights == weights)
   }
 
-  given = recipe.weights()
-  var nearest: List<Weight>? = if @closest is :found(weights) { weights } else { none }
-  for change in @adjustments {
-    if nearest is some(best)
-        and gap_in_shares(given, best).compare(gap_in_shares(given, change.weights)) <= 0 {
-      continue
-    }
+  @nearest_tile(recipe)?.weights
+}
 
-    nearest = change.weights
+// A batch to try, and how it was made from the recipe.
+internal data Tile { weights: List<Weight>, origin: Origin }
+
+// The nearest suggestion, and then each adjustment.
+internal fn Assessment.tiles(self, recipe: Recipe) -> List<Tile> {
+  nearest = @nearest_tile(recipe) else return []
+  [nearest] + @adjustments.map(change => change.tile())
+}
+
+fn Adjustment.tile(self) -> Tile { Tile { weights: @weights, origin: :adjusted(@ingredient) } }
+
+fn Assessment.nearest_tile(self, recipe: Recipe) -> Tile? {
+  var nearest: Tile? = none
+  if @closest is :found(weights) {
+    // A recipe that passes is only changed because it has to be rounded.
+    nearest = Tile { weights, origin: if @verdict.passes() { :scaled } else { :searched } }
+  }
+
+  given = recipe.weights()
+  for change in @adjustments {
+    if nearest is some(best) and not change.displaces(best, given) { continue }
+    nearest = change.tile()
   }
 
   nearest
+}
+
+// An adjustment has to be closer, unless it's the very batch that the search found. Then it says
+// more about how that was made, so that an ingredient which it rounds away gets its warning.
+fn Adjustment.displaces(self, tile: Tile, recipe: [Weight]) -> Bool {
+  if @weights == tile.weights { return tile.origin == :searched }
+  gap_in_shares(recipe, @weights).compare(gap_in_shares(recipe, tile.weights)) < 0
 }
 
 // Adds up how far each ingredient's share is from the recipe's. It's multiplied by both totals, so

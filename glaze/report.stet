@@ -7,9 +7,8 @@ import unicode { Align, format_table }
 import ./batch { Batch }
 import ./bucket { Bucket, Scaled }
 import ./catalog { Number, Oxide, Weight }
-import ./closest { Closest }
 import ./formula { Places, Problem, Term }
-import ./glaze { Assessment, Recipe }
+import ./glaze { Adjustment, Assessment, Recipe, Tile }
 import ./leeway { Range, includes }
 import ./limits { Finding, Limit, Verdict }
 import ./rework { Profile, Rework }
@@ -34,7 +33,7 @@ pub fn describe(
     "outside the limits"
   }
 
-  tiles = tiles_of(recipe, assessment)
+  tiles = assessment.tiles(recipe)
   var sections: List<Text> = [
     headline(recipe, firing, outcome),
     formula_lines(assessment.formula),
@@ -137,54 +136,30 @@ fn rounded_inward(range: Range, present: Weight) -> Range {
 // What a weight's fourth significant digit is worth, in its smallest units.
 fn fourth_digit(weight: Weight) -> Int { 10.pow(max("{weight.units}".size - 4, 0)) }
 
-data Tile { title: Text, weights: List<Weight>, origin: Origin }
-
-fn tiles_of(recipe: Recipe, assessment: Assessment) -> List<Tile> {
-  var tiles = List<Tile>()
-  if assessment.nearest_suggestion(recipe) is some(weights) {
-    origin = origin_of(weights, assessment)
-    tiles.push(Tile { title: "the closest found to the recipe", weights, origin })
-  }
-
-  for change in assessment.adjustments {
-    title = "{change.direction} {recipe.ingredients[change.ingredient].material}"
-    tiles.push(Tile { title, weights: change.weights, origin: :adjusted(change.ingredient) })
-  }
-
-  tiles
-}
-
-// A recipe that passes is only changed because it has to be rounded.
-fn origin_of(nearest: [Weight], assessment: Assessment) -> Origin {
-  if assessment.verdict.passes() { return :scaled }
-  same =
-    assessment.adjustments.first_where(change => change.weights == nearest) else return :searched
-  :adjusted(same.ingredient)
-}
-
 fn suggestions(recipe: Recipe, batch: Batch, assessment: Assessment, tiles: [Tile]) -> Text {
-  if tiles.is_empty() {
-    return dead_end(assessment.closest, batch, assessment.verdict)
+  match assessment.closest {
+    :no_mixture if tiles.is_empty() => no_mixture_line
+    :too_coarse if tiles.is_empty() => too_coarse_line(batch, assessment.verdict)
+    :gave_up if tiles.is_empty() => gave_up_line(batch, assessment.verdict)
+    else => tiles_section(recipe, batch, assessment.adjustments, tiles)
   }
-
-  size = size_text(batch)
-  "Batches of {size} that pass, to try on a test tile:\n{tiles_table(recipe, batch, tiles)}"
 }
 
 fn size_text(batch: Batch) -> Text { "{plain(batch.size)} in steps of {plain(batch.step)}" }
 
-// Says why there's no batch to try.
-fn dead_end(closest: Closest, batch: Batch, verdict: Verdict) -> Text {
-  size = size_text(batch)
-  advice = advice_on(verdict.findings.map(finding => finding.limit))
-  match closest {
-    :no_mixture =>
-      "No mixture of these materials passes. Offer another by listing it with a weight of 0.\n"
-    :too_coarse => "No batch of {size} passes. {advice}\n"
-    :gave_up => "No batch of {size} was found, though one may exist. {advice}\n"
-    :found(_) => panic("that would be a tile")
-  }
+const no_mixture_line: Text =
+  "No mixture of these materials passes. Offer another by listing it with a weight of 0.\n"
+
+fn too_coarse_line(batch: Batch, verdict: Verdict) -> Text {
+  "No batch of {size_text(batch)} passes. {advice_on(limits_in(verdict))}\n"
 }
+
+fn gave_up_line(batch: Batch, verdict: Verdict) -> Text {
+  advice = advice_on(limits_in(verdict))
+  "No batch of {size_text(batch)} was found, though one may exist. {advice}\n"
+}
+
+fn limits_in(verdict: Verdict) -> List<Limit> { verdict.findings.map(finding => finding.limit) }
 
 // A weighed batch of any size almost never meets a limit with no width. A ban is different, since
 // leaving a material out meets it exactly.
@@ -194,15 +169,21 @@ fn advice_on(limits: [Limit], usual: Str = "Try a larger batch or a finer step."
   "The limit on {name} has no width. Try moving its min and max apart."
 }
 
-fn tiles_table(recipe: Recipe, batch: Batch, tiles: [Tile]) -> Text {
+fn tiles_section(recipe: Recipe, batch: Batch, adjustments: [Adjustment], tiles: [Tile]) -> Text {
   places = places_in(batch.step)
   var rows: List<List<Text>> = [["Tile"] + List.filled_by(tiles.size, at => "#{at + 1}")]
   for at, ingredient in recipe.ingredients {
     rows.push([ingredient.material] + tiles.map(tile => fixed(tile.weights[at], places)))
   }
 
-  var text = format_table(rows, [Align.left] + List.filled(tiles.size, Align.right))
-  for at, tile in tiles { text.add("#{at + 1}: {replace_control_chars(tile.title)}\n") }
+  var text = "Batches of {size_text(batch)} that pass, to try on a test tile:\n"
+  text.add(format_table(rows, [Align.left] + List.filled(tiles.size, Align.right)))
+  var captions: List<Text> = ["the closest found to the recipe"]
+  for change in adjustments {
+    captions.push("{change.direction} {recipe.ingredients[change.ingredient].material}")
+  }
+
+  for at, caption in captions { text.add("#{at + 1}: {replace_control_chars(caption)}\n") }
   source = recipe.weights()
   for at, tile in tiles {
     text.add(rounding_notes("#{at + 1}", recipe, source, tile.weights, batch, tile.origin))
@@ -321,9 +302,9 @@ fn batch_sentence(batch: Batch, rework: Rework) -> Text {
     :found(_) =>
       "The rework is a batch of {size}. It may fire differently, so try it on a test tile.\n"
     :kept_weights => "No batch of {size} passes with the kept weights.\n"
-    :no_mixture => dead_end(:no_mixture, batch, rework.swapped.verdict)
-    :too_coarse => dead_end(:too_coarse, batch, rework.swapped.verdict)
-    :gave_up => dead_end(:gave_up, batch, rework.swapped.verdict)
+    :no_mixture => no_mixture_line
+    :too_coarse => too_coarse_line(batch, rework.swapped.verdict)
+    :gave_up => gave_up_line(batch, rework.swapped.verdict)
   }
 }
 
@@ -383,8 +364,7 @@ const reasons_for_no_weights: List<(Scaled, Text)> = [
 ]
 
 fn left_out_notes(columns: [BucketColumn], verdict: Verdict) -> Text {
-  limits = verdict.findings.map(finding => finding.limit)
-  advice = advice_on(limits, "Try a larger bucket or a finer bucket step.")
+  advice = advice_on(limits_in(verdict), "Try a larger bucket or a finer bucket step.")
   var text = ""
   for (outcome, reason) in reasons_for_no_weights {
     titles = columns.filter(column => column.scaled == outcome).map(column => column.title)

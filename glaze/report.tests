@@ -3,6 +3,7 @@ import ./formula { Total }
 import ./glaze { assess }
 import ./limits { Bound, Limit }
 import ./samples { cone_10, leach, recipe_of, sample_catalog }
+import ./closest
 
 const glass = Limit { oxides: ["SiO2"], min: 2, max: 3 }
 const magnesia = Limit { oxides: ["MgO"], min: 0.1 }  // No sample material can meet this.
@@ -109,8 +110,10 @@ test "a dead end blames the first limit with no width, unless it's a ban" (drawn
     "Try a larger batch or a finer step."
   }
 
-  (closest, outcome) =
-    each((Closest.too_coarse, "passes"), (Closest.gave_up, "was found, though one may exist"))
+  (closest, outcome) = each(
+    (closest.Closest.too_coarse, "passes"),
+    (closest.Closest.gave_up, "was found, though one may exist"),
+  )
   batch = Batch { size: 100, step: 1 }
   stuck = Assessment { ..assess(sample_catalog(), whiting, limits, batch), closest }
   expect tiles_text(describe(whiting, "Cone 10", batch, stuck))
