@@ -5,14 +5,14 @@ import decimal
 import printf { replace_control_chars }
 import unicode { Align, format_table }
 import ./batch { Batch }
-import ./bucket { Bucket, Scaled }
+import ./bucket { Bucket }
 import ./catalog { Number, Oxide, Weight }
+import ./column { Column, Entry, NoWeights }
 import ./formula { Places, Problem, Term }
 import ./glaze { Adjustment, Assessment, Recipe, Tile }
 import ./leeway { Range, includes }
 import ./limits { Finding, Limit, Verdict }
 import ./rework { Profile, Rework }
-import ./rounding { Origin, missed_share }
 import ./swap { Swap }
 
 pub const caution: Str =
@@ -33,7 +33,7 @@ pub fn describe(
     "outside the limits"
   }
 
-  tiles = assessment.tiles(recipe)
+  tiles = tile_columns(recipe, batch, assessment)
   var sections: List<Text> = [
     headline(recipe, firing, outcome),
     formula_lines(assessment.formula),
@@ -42,13 +42,10 @@ pub fn describe(
     suggestions(recipe, batch, assessment, tiles),
   ]
   if bucket is some(asked) and not tiles.is_empty() {
-    columns = List.filled_by(tiles.size, at => BucketColumn {
-      title: "#{at + 1}",
-      tile: tiles[at].weights,
-      scaled: asked.scale(tiles[at].weights),
-    })
-
-    sections.push(bucket_section("Tile", recipe, asked.batch, columns, assessment.verdict))
+    scaled = tiles.map(tile => tile.in_bucket(asked))
+    sections.push(
+      bucket_section("Tile", recipe.materials(), scaled, asked.batch, assessment.verdict)
+    )
   }
 
   "{sections.join("\n")}\n{caution}"
@@ -136,12 +133,17 @@ fn rounded_inward(range: Range, present: Weight) -> Range {
 // What a weight's fourth significant digit is worth, in its smallest units.
 fn fourth_digit(weight: Weight) -> Int { 10.pow(max("{weight.units}".size - 4, 0)) }
 
-fn suggestions(recipe: Recipe, batch: Batch, assessment: Assessment, tiles: [Tile]) -> Text {
+fn tile_columns(recipe: Recipe, batch: Batch, assessment: Assessment) -> List<Column> {
+  (tiles, source) = (assessment.tiles(recipe), recipe.weights())
+  List.filled_by(tiles.size, at => Column.of_tile("#{at + 1}", tiles[at], source, batch))
+}
+
+fn suggestions(recipe: Recipe, batch: Batch, assessment: Assessment, tiles: [Column]) -> Text {
   match assessment.closest {
     :no_mixture if tiles.is_empty() => no_mixture_line
     :too_coarse if tiles.is_empty() => too_coarse_line(batch, assessment.verdict)
     :gave_up if tiles.is_empty() => gave_up_line(batch, assessment.verdict)
-    else => tiles_section(recipe, batch, assessment.adjustments, tiles)
+    else => tiles_section(recipe.materials(), batch, assessment.adjustments, tiles)
   }
 }
 
@@ -169,47 +171,24 @@ fn advice_on(limits: [Limit], usual: Str = "Try a larger batch or a finer step."
   "The limit on {name} has no width. Try moving its min and max apart."
 }
 
-fn tiles_section(recipe: Recipe, batch: Batch, adjustments: [Adjustment], tiles: [Tile]) -> Text {
-  places = places_in(batch.step)
-  var rows: List<List<Text>> = [["Tile"] + List.filled_by(tiles.size, at => "#{at + 1}")]
-  for at, ingredient in recipe.ingredients {
-    rows.push([ingredient.material] + tiles.map(tile => fixed(tile.weights[at], places)))
+fn tiles_section(
+  materials: [Text],
+  batch: Batch,
+  adjustments: [Adjustment],
+  tiles: [Column],
+) -> Text {
+  var captions: List<Text> = ["the closest found to the recipe"]
+  for change in adjustments {
+    captions.push("{change.direction} {materials[change.ingredient]}")
   }
 
   var text = "Batches of {size_text(batch)} that pass, to try on a test tile:\n"
-  text.add(format_table(rows, [Align.left] + List.filled(tiles.size, Align.right)))
-  var captions: List<Text> = ["the closest found to the recipe"]
-  for change in adjustments {
-    captions.push("{change.direction} {recipe.ingredients[change.ingredient].material}")
-  }
-
-  for at, caption in captions { text.add("#{at + 1}: {replace_control_chars(caption)}\n") }
-  source = recipe.weights()
+  text.add(weights_table("Tile", materials, tiles))
   for at, tile in tiles {
-    text.add(rounding_notes("#{at + 1}", recipe, source, tile.weights, batch, tile.origin))
+    text.add("{tile.title}: {replace_control_chars(captions[at])}\n")
   }
 
-  text
-}
-
-// Compares a column of the recipe's materials with its shares of the `source` weights.
-fn rounding_notes(
-  title: Str,
-  recipe: Recipe,
-  source: [Weight],
-  weights: [Weight],
-  batch: Batch,
-  origin: Origin,
-) -> Text {
-  var text = ""
-  for at, ingredient in recipe.ingredients {
-    share = missed_share(source, at, weights[at], batch, origin) else continue
-    given =
-      "{replace_control_chars(ingredient.material)} {fixed(weights[at], places_in(batch.step))}"
-    text.add("{title}: rounding gives {given}, where its share is {share}.\n")
-  }
-
-  text
+  text + rounding_notes(materials, tiles)
 }
 
 pub fn describe_rework(
@@ -222,21 +201,18 @@ pub fn describe_rework(
   claim result.ends_with(caution)
 
   outcome: Str = if rework.outcome is :found(_) { "reworked" } else { "no rework" }
+  materials = swap.recipe.materials()
+  reworked = rework_columns(swap, batch, rework)
   var sections: List<Text> = [
     headline(swap.original, "{firing} without {swap.replaced}", outcome),
-    weights_table(swap, batch, rework),
+    ingredients_table(swap, reworked),
     oxides_table(rework),
-    batch_sentence(batch, rework) + notes(rework) + rework_rounding(swap.recipe, batch, rework),
+    batch_sentence(batch, rework) + notes(rework) + rounding_notes(materials, reworked),
   ]
   if bucket is some(asked) and rework.outcome is :found(found) {
-    column = BucketColumn {
-      title: "Rework",
-      tile: found.weights,
-      scaled: asked.scale(found.weights),
-    }
-
+    scaled = reworked.map(column => column.in_bucket(asked))
     sections.push(
-      bucket_section("Ingredient", swap.recipe, asked.batch, [column], found.profile.verdict)
+      bucket_section("Ingredient", materials, scaled, asked.batch, found.profile.verdict)
     )
   }
 
@@ -247,36 +223,33 @@ pub fn describe_swap_problem(swap: Swap, firing: Str, problem: Problem) -> Text 
   describe_problem(swap.original, "{firing} without {swap.replaced}", problem)
 }
 
-const column_titles: List<Text> = ["Old", "Swap", "Rework"]
+const old_title: Text = "Old"
+const swap_title: Text = "Swap"
+const rework_title: Text = "Rework"
 
-fn weights_table(swap: Swap, batch: Batch, rework: Rework) -> Text {
-  var columns: List<Map<Text, Text>> = [weight_cells(swap.original), weight_cells(swap.recipe)]
-  if rework.outcome is :found(found) {
-    var cells = Map<Text, Text>()
-    for at, material in swap.recipe.materials() {
-      cells[material] = fixed(found.weights[at], places_in(batch.step))
-    }
-
-    columns.push(cells)
-  }
-
-  var rows: List<List<Text>> = [["Ingredient"] + column_titles[..columns.size]]
-  for material in Set.of(swap.original.materials() + swap.recipe.materials()) {
-    rows.push([material] + columns.map(cells => cells.get(material) else "-"))
-  }
-
-  format_table(rows, [:left, :right, :right, :right])
+// There's one column if there's a rework, and otherwise none.
+fn rework_columns(swap: Swap, batch: Batch, rework: Rework) -> List<Column> {
+  :found(found) = rework.outcome else return []
+  tile = Tile { weights: found.weights, origin: :searched }
+  [Column.of_tile(rework_title, tile, swap.recipe.weights(), batch)]
 }
 
-fn weight_cells(recipe: Recipe) -> Map<Text, Text> {
-  Map.of(recipe.ingredients, ingredient => (ingredient.material, plain(ingredient.weight)))
+fn ingredients_table(swap: Swap, reworked: [Column]) -> Text {
+  (before, after) = (swap.original.materials(), swap.recipe.materials())
+  rows = Set.of(before + after).keys()
+  given = [
+    Column.of_recipe(old_title, swap.original.weights()).in_rows(before, rows),
+    Column.of_recipe(swap_title, swap.recipe.weights()).in_rows(after, rows),
+  ]
+  weights_table("Ingredient", rows, given + reworked.map(column => column.in_rows(after, rows)))
 }
 
 fn oxides_table(rework: Rework) -> Text {
   var columns: List<Profile> = [rework.original, rework.swapped]
   if rework.outcome is :found(found) { columns.push(found.profile) }
 
-  var rows: List<List<Text>> = [["Oxide"] + column_titles[..columns.size]]
+  titles = [old_title, swap_title, rework_title]
+  var rows: List<List<Text>> = [["Oxide"] + titles[..columns.size]]
   for oxide in rework.oxides {
     if columns.all(column => not column.has(oxide)) { continue }
     rows.push([oxide.name] + columns.map(column => proportion_text(column.formula, oxide)))
@@ -322,58 +295,57 @@ fn notes(rework: Rework) -> Text {
   lines.map(line => replace_control_chars(line) + "\n").join("")
 }
 
-fn rework_rounding(swap: Recipe, batch: Batch, rework: Rework) -> Text {
-  :found(found) = rework.outcome else return ""
-  rounding_notes("Rework", swap, swap.weights(), found.weights, batch, :searched)
-}
-
-data BucketColumn { title: Text, tile: List<Weight>, scaled: Scaled }
-
-fn bucket_section(
-  corner: Text,
-  recipe: Recipe,
-  bucket: Batch,
-  columns: [BucketColumn],
-  verdict: Verdict,
-) -> Text {
-  places = places_in(bucket.step)
+// `corner` is the heading over the materials.
+fn weights_table(corner: Text, materials: [Text], columns: [Column]) -> Text {
+  cells = columns.map(weight_cells)
   var rows: List<List<Text>> = [[corner] + columns.map(column => column.title)]
-  for at, ingredient in recipe.ingredients {
-    cells = columns.map(column => if column.scaled is :found(weights) {
-      fixed(weights[at], places)
-    } else {
-      "-"
-    })
-
-    rows.push([ingredient.material] + cells)
-  }
-
-  weights = format_table(rows, [Align.left] + List.filled(columns.size, Align.right))
-  var text = "For a bucket of {size_text(bucket)}:\n{weights}{left_out_notes(columns, verdict)}"
-  for column in columns {
-    :found(scaled) = column.scaled else continue
-    text.add(rounding_notes(column.title, recipe, column.tile, scaled, bucket, :scaled))
-  }
-
-  text
+  for at, material in materials { rows.push([material] + cells.map(column => column[at])) }
+  format_table(rows, [Align.left] + List.filled(columns.size, Align.right))
 }
 
-const reasons_for_no_weights: List<(Scaled, Text)> = [
-  (:none_passes, "they wouldn't pass after rounding"),
-  (:gave_up, "the search stopped early, though a rounding that passes may exist"),
-]
+fn weight_cells(column: Column) -> List<Text> {
+  step_places = column.step.map(step => places_in(step))
+  column.entries.map(entry => {
+    weight = entry?.weight else return "-"
+    if step_places is some(places) { fixed(weight, places) } else { plain(weight) }
+  })
+}
 
-fn left_out_notes(columns: [BucketColumn], verdict: Verdict) -> Text {
-  advice = advice_on(limits_in(verdict), "Try a larger bucket or a finer bucket step.")
+fn rounding_notes(materials: [Text], columns: [Column]) -> Text {
   var text = ""
-  for (outcome, reason) in reasons_for_no_weights {
-    titles = columns.filter(column => column.scaled == outcome).map(column => column.title)
-    if not titles.is_empty() {
-      text.add("{titles.join(", ")}: no weights, since {reason}. {advice}\n")
+  for column in columns {
+    step = column.step else continue
+    for at, entry in column.entries {
+      some(Entry { weight, missed: some(share) }) = entry else continue
+      given = "{replace_control_chars(materials[at])} {fixed(weight, places_in(step))}"
+      text.add("{column.title}: rounding gives {given}, where its share is {share}.\n")
     }
   }
 
   text
+}
+
+fn bucket_section(
+  corner: Text,
+  materials: [Text],
+  columns: [Column],
+  bucket: Batch,
+  verdict: Verdict,
+) -> Text {
+  var text = "For a bucket of {size_text(bucket)}:\n{weights_table(corner, materials, columns)}"
+  advice = advice_on(limits_in(verdict), "Try a larger bucket or a finer bucket step.")
+  for reason in NoWeights.all {
+    titles = columns.filter(column => column.no_weights == reason).map(column => column.title)
+    if titles.is_empty() { continue }
+    text.add("{titles.join(", ")}: no weights, since {reason_text(reason)}. {advice}\n")
+  }
+
+  text + rounding_notes(materials, columns)
+}
+
+table reason_text(reason: NoWeights) -> Str {
+  :none_passes => "they wouldn't pass after rounding"
+  :gave_up     => "the search stopped early, though a rounding that passes may exist"
 }
 
 fn span(least: Number, most: Number?) -> Text {

@@ -1,9 +1,10 @@
+import ./bucket { Scaled }
 import ./catalog { Analysis, Content }
+import ./closest { Closest }
 import ./formula { Total }
 import ./glaze { assess }
 import ./limits { Bound, Limit }
 import ./samples { cone_10, leach, recipe_of, sample_catalog }
-import ./closest
 
 const glass = Limit { oxides: ["SiO2"], min: 2, max: 3 }
 const magnesia = Limit { oxides: ["MgO"], min: 0.1 }  // No sample material can meet this.
@@ -110,10 +111,8 @@ test "a dead end blames the first limit with no width, unless it's a ban" (drawn
     "Try a larger batch or a finer step."
   }
 
-  (closest, outcome) = each(
-    (closest.Closest.too_coarse, "passes"),
-    (closest.Closest.gave_up, "was found, though one may exist"),
-  )
+  (closest, outcome) =
+    each((Closest.too_coarse, "passes"), (Closest.gave_up, "was found, though one may exist"))
   batch = Batch { size: 100, step: 1 }
   stuck = Assessment { ..assess(sample_catalog(), whiting, limits, batch), closest }
   expect tiles_text(describe(whiting, "Cone 10", batch, stuck))
@@ -337,15 +336,11 @@ test "no tile or bucket loses an ingredient to rounding without a word" (
 test "a bucket's search that stopped early says so, apart from those that are refused" {
   recipe = recipe_of(["Whiting", "Silica"], [1, 19])
   outcomes: List<Scaled> = [:gave_up, :found([0, 10]), :none_passes, :gave_up]
-  columns = List.filled_by(4, at => BucketColumn {
-    title: "#{at + 1}",
-    tile: recipe.weights(),
-    scaled: outcomes[at],
-  })
-
-  expect bucket_section("Tile", recipe, Batch { size: 10, step: 1 }, columns, Verdict {
-    findings: [],
-  }) == """
+  bucket = Batch { size: 10, step: 1 }
+  columns =
+    List.filled_by(4, at => Column.of_scaled("#{at + 1}", outcomes[at], recipe.weights(), bucket))
+  verdict = Verdict { findings: [] }
+  expect bucket_section("Tile", recipe.materials(), columns, bucket, verdict) == """
     For a bucket of 10 in steps of 1:
     Tile     #1  #2  #3  #4
     Whiting   -   0   -   -
