@@ -310,6 +310,25 @@ test "a rework's bucket follows its notes, and has no row for the old material" 
     == with_section(describe_rework(swap, "Cone 10", batch, answer), section)
 }
 
+test "a bucket's search that stopped early says so, apart from those that are refused" {
+  recipe = recipe_of(["Whiting", "Silica"], [1, 19])
+  outcomes: List<Scaled> = [:gave_up, :found([0, 10]), :none_passes, :gave_up]
+  bucket = Batch { size: 10, step: 1 }
+  columns =
+    List.filled_by(4, at => Column.of_scaled("#{at + 1}", outcomes[at], recipe.weights(), bucket))
+  verdict = Verdict { findings: [] }
+  expect bucket_section("Tile", recipe.materials(), columns, bucket, verdict) == """
+    For a bucket of 10 in steps of 1:
+    Tile     #1  #2  #3  #4
+    Whiting   -   0   -   -
+    Silica    -  10   -   -
+    #3: no weights, since they wouldn't pass after rounding. Try a larger bucket or a finer bucket step.
+    #1, #4: no weights, since the search stopped early, though a rounding that passes may exist. Try a larger bucket or a finer bucket step.
+    #2: rounding gives Whiting 0, where its share is 0.5.
+
+    """
+}
+
 type Pinch = Int where 1 <= it <= 30
 
 // The closest tile to a failing recipe, and an adjustment, may leave something out on purpose.
@@ -331,23 +350,4 @@ test "no tile or bucket loses an ingredient to rounding without a word" (
       expect tiles.contains(warning)
     }
   }
-}
-
-test "a bucket's search that stopped early says so, apart from those that are refused" {
-  recipe = recipe_of(["Whiting", "Silica"], [1, 19])
-  outcomes: List<Scaled> = [:gave_up, :found([0, 10]), :none_passes, :gave_up]
-  bucket = Batch { size: 10, step: 1 }
-  columns =
-    List.filled_by(4, at => Column.of_scaled("#{at + 1}", outcomes[at], recipe.weights(), bucket))
-  verdict = Verdict { findings: [] }
-  expect bucket_section("Tile", recipe.materials(), columns, bucket, verdict) == """
-    For a bucket of 10 in steps of 1:
-    Tile     #1  #2  #3  #4
-    Whiting   -   0   -   -
-    Silica    -  10   -   -
-    #3: no weights, since they wouldn't pass after rounding. Try a larger bucket or a finer bucket step.
-    #1, #4: no weights, since the search stopped early, though a rounding that passes may exist. Try a larger bucket or a finer bucket step.
-    #2: rounding gives Whiting 0, where its share is 0.5.
-
-    """
 }
