@@ -203,7 +203,7 @@ fn Mixer.best_batch(self, weights: [Weight], are_kept: [Bool], batch: Batch) -> 
   }
 
   proof allows_what_meets(@judge, @limits, @comparison.mixed)
-  if @rules_out_every_mixture() { return :no_mixture }
+  if not @judge.passes(weights) and @rules_out_every_mixture() { return :no_mixture }
   outcome = @search(weights, are_kept, batch)
 
   // The kept weights aren't to blame if no batch would pass without them.
