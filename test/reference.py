@@ -42,6 +42,10 @@ def make_recipe(size):
 
 
 MATERIALS = {f"M{number}": make_analysis() for number in range(2000)}
+MOLES = {
+    name: {oxide: Fraction(percent) / Fraction(OXIDES[oxide]) for oxide, percent in analysis.items()}
+    for name, analysis in MATERIALS.items()
+}
 RECIPES = [make_recipe(size) for size in list(range(2, 14)) * 25 + [20, 30]]
 
 
@@ -59,8 +63,8 @@ def save_studio():
 def formula(recipe):
     moles = dict.fromkeys(OXIDES, 0)
     for material, weight in recipe.items():
-        for oxide, percent in MATERIALS[material].items():
-            moles[oxide] += weight * Fraction(percent) / Fraction(OXIDES[oxide])
+        for oxide, amount in MOLES[material].items():
+            moles[oxide] += weight * amount
     flux = sum(moles[oxide] for oxide in FLUXES)
     return {oxide: amount / flux for oxide, amount in moles.items()}
 
